@@ -1,0 +1,88 @@
+// A sewer is a set of tunnels that run downhill, from left to right, between junctions.
+import ./ball { Ball, Bore }
+import ./silt { Silt }
+
+// The length of a cell, in inches. One unit of silt covers a cell's bed an inch deep.
+pub const cell_inches = 20
+
+// The places where nobody wants silt.
+pub table Place | title: Str {
+  cellar        | "wine cellar"
+  bakery        | "bakery"
+  baths         | "public baths"
+  well          | "town well"
+  crypt         | "crypt"
+}
+
+pub type Site = joint | trap | spill(Place)
+
+// `x` and `y` are in inches, and `y` grows downward.
+pub data Junction { x: Int, y: Int, site: Site = :joint }
+
+// `from` and `to` are positions in the sewer's junctions, and `length` is in cells.
+pub data Tunnel { from: Int, to: Int, bore: Bore, steepness: Int, first_cell: Int, length: Int }
+
+pub fn Tunnel.end_cell(self) -> Int { @first_cell + @length }
+
+// A tunnel flows more strongly the steeper it is, and the more room it has above its deepest silt.
+// Even a plugged one lets a trickle through.
+pub fn Tunnel.flow(self, silt: Silt) -> Int {
+  claim result >= 1
+
+  deepest = silt.settled[@first_cell..@end_cell()].max() else 0
+  max(@steepness * (@bore.inches - deepest) / 10, 1)
+}
+
+// The first cells belong to the junctions, one each, and hold what's spilled there. The tunnels'
+// cells come after those.
+pub data Sewer { junctions: List<Junction>, tunnels: List<Tunnel> }
+
+pub fn Sewer.tunnels_from(self, junction: Int) -> List<Tunnel> {
+  @tunnels.filter(tunnel => tunnel.from == junction)
+}
+
+// The fork rule. Of two tunnels that flow equally, the ball takes the one that's listed first.
+pub spec fn Sewer.is_way_on(self, way: Tunnel, junction: Int, ball: Ball, silt: Silt) -> Bool {
+  @tunnels.has(way) and way.from == junction and ball.fits(way.bore) and every other in @tunnels {
+    if other.from == junction and ball.fits(other.bore) { other.flow(silt) <= way.flow(silt) }
+  }
+}
+
+pub spec fn Sewer.bars(self, junction: Int, ball: Ball) -> Bool {
+  every tunnel in @tunnels { tunnel.from != junction or not ball.fits(tunnel.bore) }
+}
+
+// The tunnel that a ball takes from a junction, which is none if it fits none of them.
+pub fn Sewer.way_on(self, junction: Int, ball: Ball, silt: Silt) -> Tunnel? {
+  claim (result is none) == @bars(junction, ball)
+  claim if result is some(way) { @is_way_on(way, junction, ball, silt) }
+
+  @tunnels.filter(way => way.from == junction and ball.fits(way.bore)).max_by(way => way.flow(silt))
+}
+
+// The tunnels that a ball would take from a junction, if the silt stayed as it lies.
+pub fn Sewer.likely_route(self, start: Int, ball: Ball, silt: Silt) -> List<Tunnel> {
+  var route = List<Tunnel>(), junction = start
+  while @way_on(junction, ball, silt) is some(way) {
+    route.push(way)
+    junction = way.to
+  }
+
+  route
+}
+
+pub data Spill { place: Place, units: Int }
+
+// What has settled in each of the places where nobody wants it, leaving out the clean ones.
+pub fn Sewer.spills(self, silt: Silt) -> List<Spill> {
+  var spills = List<Spill>()
+  for cell, junction in @junctions {
+    if junction.site is :spill(place) and silt.settled[cell] > 0 {
+      spills.push(Spill { place, units: silt.settled[cell] })
+    }
+  }
+
+  spills
+}
+
+pub fn Sewer.spilled(self, silt: Silt) -> Int { @spills(silt).sum(spill => spill.units) }
