@@ -1,0 +1,183 @@
+// One flush, from the opening of the gate until the last of the water has run away.
+import ./ball { Ball }
+import ./current
+import ./sewer { Sewer, Tunnel }
+import ./silt { Silt, Spot }
+
+pub const least_barrels = 10
+pub const most_barrels = 100
+pub const cups_per_barrel = 500
+pub const steps_per_cell = 100
+pub const top_speed = 45
+
+// The other numbers in this file aren't measurements. They were tuned by hand, until a flush was
+// good to watch at this rate.
+pub const ticks_per_second = 20
+
+pub type Barrels = Int where least_barrels <= it <= most_barrels
+
+// `entrance` is the junction where the ball goes in.
+pub data Plan { ball: Ball, entrance: Int, barrels: Barrels }
+
+// A ball comes out at the end of the sewer, wedges where it fits no tunnel, or is stranded when the
+// water runs out.
+pub type Ending = came_out | wedged | stranded
+
+pub type Flush {
+  pub readonly sewer: Sewer,
+  pub readonly plan: Plan,
+  pub readonly silt: Silt,
+
+  // The front of the ball is `along` steps into `tunnel`, and has gone through those in `passed`.
+  pub readonly tunnel: Tunnel,
+  pub readonly along: Int = 0,
+  pub readonly passed: List<Tunnel> = [],
+  pub readonly speed: Int = 0,
+  pub readonly ending: Ending? = none,
+
+  // Cups of water at the gate, behind the ball, and squirting under it at this tick.
+  pub readonly dammed: Int,
+  pub readonly behind: Int = 0,
+  pub readonly jet: Int = 0,
+
+  // The cups that were left when the ball's journey ended.
+  pub readonly spare: Int = 0,
+  pub readonly ticks: Int = 0,
+}
+  // The ball is never in a tunnel that's too small for it.
+  claim @plan.ball.fits(@tunnel.bore)
+  claim @dammed >= 0 and @behind >= 0
+
+// This is none if the ball fits no tunnel at the entrance.
+pub fn Flush.start(take sewer: Sewer, take silt: Silt, plan: Plan) -> Flush? {
+  claim (result is none) == sewer.bars(plan.entrance, plan.ball)
+  claim if result is some(flush) {
+    flush.silt == silt and sewer.is_way_on(flush.tunnel, plan.entrance, plan.ball, silt)
+  }
+
+  tunnel = try sewer.way_on(plan.entrance, plan.ball, silt)
+  Flush { sewer, plan, silt, tunnel, dammed: plan.barrels * cups_per_barrel }
+}
+
+pub fn Flush.water(self) -> Int { @dammed + @behind }
+
+pub fn Flush.is_over(self) -> Bool { @water() == 0 }
+
+// The cell that's just in front of the ball.
+pub fn Flush.cell(self) -> Int {
+  @tunnel.first_cell + min(@along / steps_per_cell, @tunnel.length - 1)
+}
+
+pub fn Flush.bank(self) -> Int { @silt.settled[@cell()] }
+
+// How hard the water behind the ball pushes it.
+pub fn Flush.push(self) -> Int { @behind * @plan.ball.inches / 1000 }
+
+// How hard the bank, and the ball's own weight, hold it back. A bank packs down while the ball
+// rests against it, which is why a stall ends in a surge.
+pub fn Flush.hold(self) -> Int {
+  @plan.ball.inches / 4 + @bank() * (if @speed == 0 { 5 } else { 3 }) / 2
+}
+
+// Moves everything on by one tick.
+pub fn Flush.tick(edit self) {
+  claim @silt.total == old @silt.total and @silt.trapped >= old @silt.trapped
+  claim @sewer == old @sewer and @plan == old @plan
+
+  // The ball stays where it is exactly when the water can't overcome the bank.
+  spec is_free = old (not @is_over() and @ending is none)
+  spec is_pushed = is_free and old (@push() > @hold())
+  claim is_pushed == (@along != old @along or @passed.size != old @passed.size)
+
+  // It picks each new tunnel by the fork rule, and wedges only if it fits none.
+  claim @tunnel == old @tunnel or @sewer.is_way_on(@tunnel, old @tunnel.to, @plan.ball, old @silt)
+  claim if @ending == :wedged and is_free { @sewer.bars(@tunnel.to, @plan.ball) }
+
+  // Every tick uses water, and once that's gone nothing is left hanging in it.
+  claim old @is_over() or @water() < old @water()
+  claim if @is_over() and not old @is_over() { @silt.suspended.sum() == 0 and @ending is not none }
+
+  if @is_over() { return }
+  if @ending is none { @roll() } else { @speed = 0 }
+  @pour()
+  if @ending != :came_out { @scour() }
+  current.drift(edit @silt, @sewer, @jet, @ticks)
+  @ticks += 1
+  if @is_over() { @run_dry() }
+}
+
+pub fn Flush.finish(edit self) {
+  claim terminates
+  claim @is_over()
+  claim @silt.total == old @silt.total and @silt.trapped >= old @silt.trapped
+
+  while not @is_over() { @tick() }
+}
+
+fn Flush.roll(edit self) {
+  surplus = @push() - @hold()
+  @speed = if surplus > 0 { min(1 + surplus, top_speed) } else { 0 }
+
+  // Water has to fill the room that the ball leaves, so a surge spends the push that caused it.
+  @behind -= min(@speed * @tunnel.bore.inches / 20, @behind)
+
+  // A snug ball pushes the whole bank along, and a loose one leaves a layer behind.
+  (cell, load) = (@cell(), @bank() - @plan.ball.slack(@tunnel.bore) / 2)
+  @along += @speed
+  if @speed > 0 and @along >= @tunnel.length * steps_per_cell {
+    @silt.move(:bed(cell), @leave_tunnel(), load)
+  } else if @cell() != cell {
+    @silt.move(:bed(cell), :bed(@cell()), load)
+  }
+}
+
+// Takes the ball through the junction at the end of its tunnel, and says where its bank goes.
+fn Flush.leave_tunnel(edit self) -> Spot {
+  site = @sewer.junctions[@tunnel.to].site
+  if site != :joint {
+    @end(:came_out)
+    return if site == :trap { :trap } else { :bed(@tunnel.to) }
+  }
+
+  if @sewer.way_on(@tunnel.to, @plan.ball, @silt) is some(way) {
+    @passed.push(@tunnel)
+    @tunnel = way
+    @along = 0
+  } else {
+    @end(:wedged)
+  }
+
+  :bed(@cell())
+}
+
+// Water runs from the dam to the ball, faster while the dam is full, and escapes as the jet.
+fn Flush.pour(edit self) {
+  // Once the ball's journey has ended, the crew lets the rest of the water go.
+  haste = if @ending is none { 1 } else { 5 }
+  inflow = min(haste * (40 + @dammed / 250), @dammed)
+  @dammed -= inflow
+  @behind += inflow
+
+  leakiness = 12 + @plan.ball.slack(@tunnel.bore)
+  @jet = min(16 + @behind * leakiness / 600, @behind)
+  @behind -= min(haste * @jet, @behind)
+}
+
+// The jet lifts silt off the bank. It's sharpest through a narrow gap.
+fn Flush.scour(edit self) {
+  bluntness = 130 * (12 + @plan.ball.slack(@tunnel.bore))
+  lifted = (@jet * (@jet + 40) + current.scatter(@ticks, bluntness)) / bluntness
+  @silt.move(:bed(@cell()), :water(@cell()), lifted)
+}
+
+fn Flush.end(edit self, ending: Ending) {
+  @ending = ending
+  @spare = @water()
+}
+
+fn Flush.run_dry(edit self) {
+  if @ending is none { @end(:stranded) }
+  @silt.settle()
+  @speed = 0
+  @jet = 0
+}
