@@ -1,0 +1,71 @@
+import ./ball { Ball }
+import ./flush { Barrels }
+import ./samples { forked }
+
+// The sample has 160 units in its main tunnels and 50 in the drain.
+fn hired(quota: Int = 100, spill_limit: Int = 999, water_limit: Int = 999) -> Job {
+  (sewer, silt) = forked(:wide, :narrow, depth: 8, drain_depth: 5)
+  contract = Contract { flushes: 2, quota, spill_limit, water_limit }
+  Job(District { name: "Sample", story: "", sewer, silt, entrances: [0], contract })
+}
+
+fn Job.play(edit self, ball: Ball, barrels: Barrels) {
+  @open_gate(Plan { ball, entrance: 0, barrels })
+  @finish_flush()
+}
+
+test "a job is won when a flush ends with the quota trapped" {
+  var job = hired(quota: 1)
+  job.open_gate(Plan { ball: :duchess, entrance: 0, barrels: 60 })
+  while job.silt().trapped == 0 { job.tick() }
+  expect job.stage() == :flushing and job.stars() == 0
+  job.finish_flush()
+  expect job.stage() == :won and job.stars() == 3
+}
+
+test "a job is lost when its flushes run out, and takes no more" {
+  var job = hired()
+  for _ in 0..3 { job.play(:terrier, 10) }
+  expect job.stage() == :lost and job.stars() == 0 and job.barrels_used() == 20
+}
+
+test "each limit is worth a star, and can be met exactly" {
+  var trial = hired()
+  trial.play(:duchess, 60)
+  (quota, spilled) = (trial.silt().trapped, trial.spilled())
+  expect spilled > 0
+
+  for (spill_limit, water_limit, stars) in [
+    (spilled, 60, 3),
+    (spilled - 1, 60, 2),
+    (spilled, 59, 2),
+    (spilled - 1, 59, 1),
+  ] {
+    var job = hired(quota: quota, spill_limit: spill_limit, water_limit: water_limit)
+    job.play(:duchess, 60)
+    expect job.stars() == stars
+  }
+}
+
+test "a gate stays shut during a flush, and where there's no entrance" {
+  var job = hired()
+  job.open_gate(Plan { ball: :duchess, entrance: 1, barrels: 60 })
+  expect job.flushes.is_empty()
+  for _ in 0..2 {
+    job.open_gate(Plan { ball: :duchess, entrance: 0, barrels: 60 })
+  }
+
+  expect job.flushes.size == 1
+}
+
+test "the second flush starts from the first one's silt, and undo puts that back" {
+  var job = hired(quota: 999)
+  job.play(:bulldog, 70)
+  (first, haul) = (copy job.silt(), job.haul(0))
+  job.play(:duchess, 60)
+  expect job.haul(0) == haul and haul.trapped == first.trapped
+  expect haul.trapped + job.haul(1).trapped == job.silt().trapped
+  expect haul.spilled + job.haul(1).spilled == job.spilled()
+  job.undo()
+  expect job.silt() == first and job.stage() == :planning and job.barrels_used() == 70
+}
