@@ -1,0 +1,54 @@
+import ./ball { Ball }
+import ./flush { Barrels, Plan }
+import ./job { Job }
+
+// One way to win three stars in each district. The second number picks an entrance.
+const solutions: List<List<(Ball, Int, Barrels)>> = [
+  [(:duchess, 0, 65)],
+  [(:duchess, 0, 25), (:bulldog, 1, 40)],
+  [(:terrier, 0, 55), (:duchess, 0, 70)],
+  [(:terrier, 0, 55), (:bulldog, 1, 45), (:duchess, 2, 25)],
+  [(:duchess, 0, 40), (:duchess, 0, 60)],
+  [(:duchess, 0, 35), (:bulldog, 2, 25), (:bulldog, 0, 75), (:bulldog, 2, 30)],
+]
+
+fn played(district: District, moves: [(Ball, Int, Barrels)]) -> Job {
+  var job = Job(district)
+  for (ball, choice, barrels) in moves {
+    entrance = district.entrances[choice.floor_mod(district.entrances.size)]
+    job.open_gate(Plan { ball, entrance, barrels })
+    job.finish_flush()
+  }
+
+  job
+}
+
+test "three stars can be won in every district" {
+  for index, district in districts { expect played(district, solutions[index]).stars() == 3 }
+}
+
+test "after the first district, no single flush wins" {
+  for district in districts[1..] {
+    for ball in Ball.all {
+      for choice in 0..district.entrances.size {
+        for barrels in 10..=100 by 5 {
+          expect played(district, [(ball, choice, barrels)]).stage() == :planning
+        }
+      }
+    }
+  }
+}
+
+test "in Sexton's Close, a stranded ball's bank turns the next ball away from the crypt" {
+  expect played(districts[4], [(:duchess, 0, 60)]).flushes[0].tunnel.to == 4
+  expect played(districts[4], solutions[4]).flushes[1].tunnel.to == 3
+}
+
+test "any plans can be played out, and leave all the silt settled or trapped" (
+  choice: u8,
+  moves: List<(Ball, Int, Barrels)>,
+) {
+  district = districts[choice % districts.size]
+  silt = copy played(district, moves).silt()
+  expect silt.settled.sum() + silt.trapped == district.silt.settled.sum()
+}
