@@ -1,0 +1,33 @@
+// The canvas, and the loop that paints it.
+import browser
+import ./game
+import ./picture/backdrop
+import ./picture/layout
+
+pub view Cutaway() {
+  <canvas
+    key={game.district_index}
+    role="img"
+    aria-label="A cutaway of the sewer under {game.district.name}"
+    on.mount={await animate(element)}
+  ></canvas>
+}
+
+fn animate(canvas: HTMLCanvasElement) {
+  pen = canvas.get_context("2d") else return
+  scenery = backdrop.paint(game.district)
+  loop {
+    fit_to_screen(canvas)
+    scale = F64(canvas.width) / layout.width
+    pen.set_transform(scale, 0, 0, scale, 0, 0)
+    pen.draw_image(scenery, 0, 0, layout.width, layout.height)
+    _ = await Window.next_frame()
+  }
+}
+
+fn fit_to_screen(canvas: HTMLCanvasElement) {
+  pixels = (F64(canvas.client_width) * min(window.device_pixel_ratio, 2.0)).to_int_clamped(1, 4000)
+  if canvas.width == pixels { return }
+  canvas.width = pixels
+  canvas.height = (F64(pixels) * layout.height / layout.width).ceil()
+}
