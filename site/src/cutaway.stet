@@ -3,6 +3,9 @@ import browser
 import ./game
 import ./picture/backdrop
 import ./picture/layout
+import ./picture/mud
+import ./picture/profile
+import ./picture/signs
 
 pub view Cutaway() {
   <canvas
@@ -21,6 +24,13 @@ fn animate(canvas: HTMLCanvasElement) {
     scale = F64(canvas.width) / layout.width
     pen.set_transform(scale, 0, 0, scale, 0, 0)
     pen.draw_image(scenery, 0, 0, layout.width, layout.height)
+    mud.draw_beds(pen, game.district.sewer, profile.depths(game.job))
+    mud.draw_rooms(pen, game.district, game.job.silt())
+    for sign in signs.for_tunnels(game.district.sewer, game.job.silt())
+        + signs.for_rooms(game.job) {
+      signs.draw(pen, sign, 14.0)
+    }
+
     _ = await Window.next_frame()
   }
 }

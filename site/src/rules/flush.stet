@@ -70,6 +70,9 @@ pub fn Flush.cell(self) -> Int {
 
 pub fn Flush.bank(self) -> Int { @silt.settled[@cell()] }
 
+// A snug ball pushes the whole bank along, and a loose one leaves a layer behind.
+pub fn Flush.load(self) -> Int { max(@bank() - @plan.ball.slack(@tunnel.bore) / 2, 0) }
+
 // How hard the water behind the ball pushes it.
 pub fn Flush.push(self) -> Int { @behind * @plan.ball.inches / 1000 }
 
@@ -121,8 +124,7 @@ fn Flush.roll(edit self) {
   // Water has to fill the room that the ball leaves, so a surge spends the push that caused it.
   @behind -= min(@speed * @tunnel.bore.inches / 20, @behind)
 
-  // A snug ball pushes the whole bank along, and a loose one leaves a layer behind.
-  (cell, load) = (@cell(), @bank() - @plan.ball.slack(@tunnel.bore) / 2)
+  (cell, load) = (@cell(), @load())
   @along += @speed
   if @speed > 0 and @along >= @tunnel.length * steps_per_cell {
     @silt.move(:bed(cell), @leave_tunnel(), load)
