@@ -64,6 +64,58 @@ canvas { display: block; width: 100%; aspect-ratio: 1200 / 720; border-radius: 8
 aside { display: grid; gap: 14px }
 aside hgroup p { font-size: 0.93rem; line-height: 1.4 }
 
+.good { color: var(--good) }
+.bad { color: var(--bad) }
+
+aside section {
+  display: grid;
+  gap: 10px;
+  padding: 14px;
+  border: 1px solid var(--rule);
+  border-radius: 8px;
+  background: var(--panel);
+}
+
+.planner fieldset { display: flex; flex-flow: row nowrap; gap: 6px; margin: 0; padding: 0; border: 0 }
+.planner legend { margin-bottom: 4px; padding: 0 }
+.planner legend, .water span { font-size: 0.9rem; font-weight: 600 }
+
+.choice {
+  position: relative;
+  display: flex;
+  flex: 1;
+  align-items: center;
+  justify-content: center;
+  gap: 6px;
+  padding: 7px 4px;
+  border: 1px solid #5a4c43;
+  border-radius: 6px;
+  font-size: 0.87rem;
+  line-height: 1.15;
+  cursor: pointer;
+}
+
+/* The radio button is unseen, and covers its label. */
+.choice input { position: absolute; inset: 0; width: 100%; height: 100%; margin: 0; opacity: 0; cursor: pointer }
+.choice small { display: block }
+.choice:hover { border-color: var(--brass) }
+.choice:has(:checked) { border-color: var(--brass); background: #3a2d1a }
+.choice:has(:focus-visible) { outline: 2px solid var(--brass); outline-offset: 2px }
+.balls .choice { flex: auto }
+
+.globe {
+  flex: none;
+  aspect-ratio: 1;
+  border-radius: 50%;
+  background: radial-gradient(circle at 35% 30%, #f0a482, #c8553a 45%, #5c2016);
+}
+
+.water { gap: 2px }
+.water span { display: flex; justify-content: space-between }
+.water output { color: var(--water) }
+.water input { accent-color: var(--water) }
+.forecast { font-size: 0.9rem }
+
 @media (max-width: 900px) {
   .page { padding-inline: 10px }
   main { grid-template-columns: minmax(0, 1fr) }

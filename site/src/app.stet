@@ -2,6 +2,7 @@
 // state.
 import ./cutaway { Cutaway }
 import ./game
+import ./planner { Planner }
 import ./rules/districts { districts }
 
 view Page() {
@@ -17,6 +18,7 @@ view Page() {
           <h2>{game.district.name}</h2>
           <p>{game.district.story}</p>
         </hgroup>
+        <Planner/>
       </aside>
     </main>
   </div>

@@ -2,18 +2,24 @@
 import browser
 import ./game
 import ./picture/backdrop
-import ./picture/layout
-import ./picture/mud
-import ./picture/profile
-import ./picture/signs
+import ./picture/gates
+import ./picture/layout { Point }
+import ./picture/scene
 
 pub view Cutaway() {
   <canvas
     key={game.district_index}
     role="img"
     aria-label="A cutaway of the sewer under {game.district.name}"
+    on.pointerdown={pick_gate(event)}
     on.mount={await animate(element)}
   ></canvas>
+}
+
+// A press on a cistern, or near enough for a finger, chooses its entrance.
+fn pick_gate(event: PointerEvent) {
+  point = Point { x: event.x, y: event.y } * (layout.width / event.width)
+  if gates.near(game.district, point) is some(entrance) { game.choose_entrance(entrance) }
 }
 
 fn animate(canvas: HTMLCanvasElement) {
@@ -24,13 +30,7 @@ fn animate(canvas: HTMLCanvasElement) {
     scale = F64(canvas.width) / layout.width
     pen.set_transform(scale, 0, 0, scale, 0, 0)
     pen.draw_image(scenery, 0, 0, layout.width, layout.height)
-    mud.draw_beds(pen, game.district.sewer, profile.depths(game.job))
-    mud.draw_rooms(pen, game.district, game.job.silt())
-    for sign in signs.for_tunnels(game.district.sewer, game.job.silt())
-        + signs.for_rooms(game.job) {
-      signs.draw(pen, sign, 14.0)
-    }
-
+    scene.draw(pen, game.job, game.plan, 14.0)
     _ = await Window.next_frame()
   }
 }

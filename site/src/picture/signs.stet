@@ -11,8 +11,16 @@ pub data Sign { words: Text, at: Point, color: Text }
 pub fn for_tunnels(sewer: Sewer, silt: Silt) -> List<Sign> {
   sewer.tunnels.map(tunnel => {
     course = Course(sewer, tunnel)
-    at = course.at(course.cells * 0.62, course.bore + 5.0)
-    if sewer.tunnels_from(tunnel.from).size > 1 {
+    branches = sewer.tunnels_from(tunnel.from)
+
+    // The lower branch of a fork is labeled from below, where there's more room.
+    at = if branches.any(other => other.steepness < tunnel.steepness) {
+      course.at(course.cells * 0.5, -6.0) - Point { x: 46.0 }
+    } else {
+      course.at(course.cells * 0.5, course.bore + 7.0)
+    }
+
+    if branches.size > 1 {
       Sign { words: "{tunnel.bore.inches} in · flow {tunnel.flow(silt)}", at, color: "#9fe3f2" }
     } else {
       Sign { words: "{tunnel.bore.inches} in", at, color: "#d9cdbd" }
@@ -24,7 +32,7 @@ pub fn for_rooms(job: Job) -> List<Sign> {
   var signs = List<Sign>()
   for cell, junction in job.district.sewer.junctions {
     room = room_at(junction)
-    (at, units) = (Point { x: room.middle(), y: room.top - 8.0 }, job.silt().settled[cell])
+    (at, units) = (Point { x: room.middle(), y: room.bottom() + 13.0 }, job.silt().settled[cell])
     signs.push(match junction.site {
       :joint => continue
       :trap => Sign { words: "silt trap: {job.silt().trapped}", at, color: "#8fd6a0" }

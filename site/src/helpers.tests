@@ -1,0 +1,30 @@
+// Steps that the page's tests share.
+import test_tabs { BrowserTab, TestColor, css, open_blank_tab, wait }
+import ./picture/layout
+
+// Opens the page at a low frame rate, since a test has to paint every frame that it waits through.
+pub fn open_game() -> BrowserTab {
+  tab = open_blank_tab()
+  tab.set_frame_rate(4)
+  tab.visit("/")
+  tab
+}
+
+// The canvas's pixels to each of the picture's inches.
+fn scale(tab: BrowserTab) -> F64 { tab.bounding_box(css("canvas")).width / layout.width }
+
+pub fn press_picture(tab: BrowserTab, x: F64, y: F64) {
+  tab.point_at(css("canvas"), x * scale(tab), y * scale(tab))
+  tab.pointer_down()
+  tab.pointer_up()
+}
+
+// Waits for the picture to come to rest, and then reads it at a point that's given in inches.
+pub fn color_at(tab: BrowserTab, x: F64, y: F64) -> TestColor {
+  wait(500ms)
+  tab.color_at(css("canvas"), x * scale(tab), y * scale(tab))
+}
+
+pub fn is_silt(color: TestColor) -> Bool { (color.r, color.g, color.b) == (0xa8, 0x78, 0x38) }
+pub fn is_water(color: TestColor) -> Bool { color.b > 130 and color.b > color.r + 50 }
+pub fn is_ball(color: TestColor) -> Bool { color.r > 110 and color.r > color.g + 50 }

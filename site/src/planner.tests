@@ -1,0 +1,37 @@
+import test_tabs { css }
+import ./helpers { color_at, is_water, open_game, press_picture }
+
+with test_tabs
+
+test "the forecast follows the ball and the entrance" {
+  tab = open_game()
+  tab.click("Pudding Row")
+  expect tab.is_visible("As the silt lies, it wedges at the narrows.")
+  tab.click("Terrier, 32 inches")
+  expect tab.is_visible("As the silt lies, it heads for the bakery!")
+  tab.click("Bulldog, 44 inches")
+  expect tab.is_visible("As the silt lies, it heads for the trap.")
+  tab.click("Duchess, 56 inches")
+  tab.click("Gate B")
+  expect tab.is_visible("The Duchess is too big for gate B.")
+}
+
+test "a press on a cistern chooses its gate, and another district starts at gate A" {
+  tab = open_game()
+  tab.click("Bath Street")
+  press_picture(tab, 744.0, 400.0)
+  expect tab.is_checked("Gate A")
+  press_picture(tab, 744.0, 100.0)
+  expect tab.is_checked("Gate C")
+  tab.click("Mudlark Lane")
+  expect tab.is_checked("Gate A")
+}
+
+// The cistern's floor is at 148, and its brim is at 64.
+test "the cistern fills to the water that's stored" {
+  tab = open_game()
+  expect is_water(color_at(tab, 80.0, 112.0)) and not is_water(color_at(tab, 80.0, 100.0))
+  tab.type("Water", "75")
+  expect tab.texts(css("output")) == ["75 barrels"]
+  expect is_water(color_at(tab, 80.0, 91.0)) and not is_water(color_at(tab, 80.0, 80.0))
+}
