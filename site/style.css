@@ -58,7 +58,7 @@ main {
   align-items: start;
 }
 
-.stage { position: relative }
+.stage { display: grid; gap: 10px; outline: none }
 canvas { display: block; width: 100%; aspect-ratio: 1200 / 720; border-radius: 8px }
 
 aside { display: grid; gap: 14px }
@@ -67,8 +67,9 @@ aside hgroup p { font-size: 0.93rem; line-height: 1.4 }
 .good { color: var(--good) }
 .bad { color: var(--bad) }
 
-aside section {
+aside section, .planner, .strip {
   display: grid;
+  margin: 0;
   gap: 10px;
   padding: 14px;
   border: 1px solid var(--rule);
@@ -114,7 +115,25 @@ aside section {
 .water span { display: flex; justify-content: space-between }
 .water output { color: var(--water) }
 .water input { accent-color: var(--water) }
-.forecast { font-size: 0.9rem }
+.forecast { min-height: 1.4em; font-size: 0.9rem }
+.planner:disabled > :not(button) { pointer-events: none }
+.planner > button { width: 100%; min-height: 42px; font-size: 1.05rem }
+
+.strip { align-items: center; min-height: 80px; padding-block: 10px }
+.gauges { display: flex; flex-wrap: wrap; align-items: center; gap: 8px 20px }
+.motion { width: 6.5rem; font: 700 1.4rem var(--font-heading) }
+
+.forces {
+  display: grid;
+  flex: 1 1 16rem;
+  grid-template-columns: auto 1fr 2.2rem;
+  align-items: center;
+  gap: 2px 10px;
+}
+
+.bar { overflow: hidden; height: 10px; border-radius: 5px; background: #0f0c0c }
+.bar > div { height: 100%; background: var(--silt); transition: width 100ms linear }
+.bar.push > div { background: var(--water) }
 
 @media (max-width: 900px) {
   .page { padding-inline: 10px }

@@ -2,6 +2,7 @@
 // state.
 import ./cutaway { Cutaway }
 import ./game
+import ./gauges { Gauges }
 import ./planner { Planner }
 import ./rules/districts { districts }
 
@@ -12,7 +13,12 @@ view Page() {
       <Districts/>
     </header>
     <main>
-      <div class="stage"><Cutaway/></div>
+      <div class="stage" tabindex="-1">
+        <Cutaway/>
+        <div class="strip">
+          if game.job.running() is some(flush) { <Gauges key={game.district_index} flush={flush}/> }
+        </div>
+      </div>
       <aside>
         <hgroup>
           <h2>{game.district.name}</h2>

@@ -4,6 +4,7 @@ import ./game
 import ./picture/backdrop
 import ./picture/gates
 import ./picture/layout { Point }
+import ./picture/motion { Motion }
 import ./picture/scene
 
 pub view Cutaway() {
@@ -25,13 +26,18 @@ fn pick_gate(event: PointerEvent) {
 fn animate(canvas: HTMLCanvasElement) {
   pen = canvas.get_context("2d") else return
   scenery = backdrop.paint(game.district)
+  var motion = Motion(game.job, game.plan)
+  var last_frame = await Window.next_frame()
   loop {
     fit_to_screen(canvas)
     scale = F64(canvas.width) / layout.width
     pen.set_transform(scale, 0, 0, scale, 0, 0)
     pen.draw_image(scenery, 0, 0, layout.width, layout.height)
-    scene.draw(pen, game.job, game.plan, 14.0)
-    _ = await Window.next_frame()
+    scene.draw(pen, game.job, game.plan, motion, game.part_tick, 14.0)
+
+    now = await Window.next_frame()
+    motion.advance(game.job, game.plan, min(now - last_frame, 250.0) / 1000.0)
+    last_frame = now
   }
 }
 

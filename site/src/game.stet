@@ -1,7 +1,7 @@
 // What the player has chosen, and how each district's job stands.
 import ./rules/ball { Ball }
 import ./rules/districts { districts }
-import ./rules/flush { Barrels, Plan }
+import ./rules/flush { Barrels, Plan, ticks_per_second }
 import ./rules/job { Job }
 
 // Every district keeps its job while the player looks at another.
@@ -9,15 +9,45 @@ var jobs: List<Job> = districts.map(district => Job(district))
 pub var district_index = 0
 pub var plan = Plan { ball: :duchess, entrance: districts[0].entrances[0], barrels: 50 }
 
+// How far the running flush is toward its next tick, from 0 to 1.
+pub var part_tick = 0.0
+
 pub live district = districts[@district_index]
 pub live job = @jobs[@district_index]
+pub live stage = @job.stage()
+
+pub live can_open_gate = @stage == :planning
+  and @district.sewer.way_on(@plan.entrance, @plan.ball, @job.silt()) is not none
 
 pub fn visit(index: Int) {
   if index == @district_index { return }
   @district_index = index
-  @plan.entrance = districts[index].entrances[0]
+  @plan = @job.flushes.last()?.plan else Plan { ..@plan, entrance: @district.entrances[0] }
 }
 
 pub fn choose_ball(ball: Ball) { @plan.ball = ball }
-pub fn choose_entrance(entrance: Int) { @plan.entrance = entrance }
 pub fn store_water(barrels: Barrels) { @plan.barrels = barrels }
+
+pub fn choose_entrance(entrance: Int) {
+  if @stage == :planning { @plan.entrance = entrance }
+}
+
+pub fn open_gate() { @jobs[@district_index].open_gate(@plan) }
+pub fn skip() { @jobs[@district_index].finish_flush() }
+
+task run_flush {
+  run while @stage == :flushing
+
+  var last_frame = await Window.next_frame()
+  loop {
+    now = await Window.next_frame()
+
+    // A hidden tab gets no frames, so a long gap counts as a short one.
+    @part_tick += min(now - last_frame, 250.0) / 1000.0 * F64(ticks_per_second)
+    last_frame = now
+    while @part_tick >= 1.0 {
+      @jobs[@district_index].tick()
+      @part_tick -= 1.0
+    }
+  }
+}

@@ -28,3 +28,9 @@ pub fn color_at(tab: BrowserTab, x: F64, y: F64) -> TestColor {
 pub fn is_silt(color: TestColor) -> Bool { (color.r, color.g, color.b) == (0xa8, 0x78, 0x38) }
 pub fn is_water(color: TestColor) -> Bool { color.b > 130 and color.b > color.r + 50 }
 pub fn is_ball(color: TestColor) -> Bool { color.r > 110 and color.r > color.g + 50 }
+
+pub fn flush(tab: BrowserTab, barrels: Int) {
+  tab.type("Water", "{barrels}")
+  tab.click("Open the gate")
+  tab.click("Skip to the end")
+}

@@ -7,7 +7,7 @@ import ./words
 pub view Planner() {
   live forecast = words.forecast(game.job, game.plan)
 
-  <section class="planner" aria-label="Plan a flush">
+  <fieldset class="planner" aria-label="Plan a flush" disabled={game.stage != :planning}>
     <fieldset class="balls">
       <legend>"Ball"</legend>
       for ball in Ball.all { <BallChoice ball={ball}/> }
@@ -28,8 +28,13 @@ pub view Planner() {
         on.input={game.store_water(value)}
       />
     </label>
-    <p class="forecast" class.bad={@forecast.is_warning} aria-live="polite">{@forecast.words}</p>
-  </section>
+    <p class="forecast" class.bad={@forecast.is_warning} aria-live="polite">
+      if game.stage == :planning { {@forecast.words} }
+    </p>
+    <button class="primary" disabled={not game.can_open_gate} on.click={game.open_gate()}>
+      "Open the gate"
+    </button>
+  </fieldset>
 }
 
 view BallChoice(ball: Ball) {

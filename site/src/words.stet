@@ -1,5 +1,5 @@
 // What the page says about plans and flushes.
-import ./rules/flush { Plan }
+import ./rules/flush { Flush, Plan }
 import ./rules/job { District, Job }
 
 // The entrances are lettered, in the order that the district lists them.
@@ -21,5 +21,16 @@ pub fn forecast(job: Job, plan: Plan) -> Forecast {
     :trap => Forecast { words: "As the silt lies, it heads for the trap.", is_warning: false }
     :spill(place) => Forecast { words: "As the silt lies, it heads for the {place.title}!" }
     :joint => Forecast { words: "As the silt lies, it wedges at the narrows." }
+  }
+}
+
+pub fn motion(flush: Flush) -> Str {
+  if flush.ending == :wedged { return "Wedged" }
+  if flush.ending is not none { return "Draining" }
+  match flush.speed {
+    0 if flush.along == 0 and flush.passed.is_empty() => "Filling"
+    0 => "Stalled"
+    1..=29 => "Creeping"
+    else => "Surging"
   }
 }

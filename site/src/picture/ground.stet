@@ -89,6 +89,7 @@ fn draw_wall(pen: Pen, course: Course) {
 
 // The far wall shows through the cut, in courses of dim bricks.
 fn draw_hollow(pen: Pen, course: Course) {
+  box(pen, hollow, course.end.x - 1.0, course.end.y - course.bore, 2.0, course.bore)
   line(pen, hollow, course.bore, course.line(course.bore / 2.0))
   for row in 0..course.bore.to_int_clamped() / 6 {
     lift = 3.0 + 6.0 * F64(row)

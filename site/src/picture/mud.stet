@@ -1,22 +1,55 @@
 // The silt, wherever it is: on the beds, in the water, in the trap, or in someone's cellar.
 import browser
+import ../rules/flush { Flush }
 import ../rules/job { District }
 import ../rules/sewer { Sewer }
 import ../rules/silt { Silt }
 import ./layout { Area, Course, Point, room_at }
-import ./pen { Pen, box, line, polygon }
+import ./pen { Pen, box, glow, line, polygon, speckle }
 
 const silt_color = "#a87838"
 const crust_color = "#dcae62"
 
+// The beds are painted twice, the second time a little lower, which leaves a pale crust on top.
 pub fn draw_beds(pen: Pen, sewer: Sewer, depths: [F64]) {
+  for (color, sunk) in [(crust_color, 0.0), (silt_color, 1.8)] {
+    for tunnel in sewer.tunnels {
+      course = Course(sewer, tunnel)
+      surface = surface_of(course, depths[tunnel.first_cell..tunnel.end_cell()], sunk)
+
+      // Each bed tapers off past its ends, so that it runs into the next one without a step.
+      (toe, heel) = (course.at(course.cells + 0.6, 0.0), course.at(-0.6, 0.0))
+      polygon(pen, color, surface + [toe] + course.line(0.0).reversed() + [heel])
+    }
+  }
+}
+
+// A thread of water runs over the silt in every tunnel, as fast as its flow is strong.
+pub fn draw_trickles(pen: Pen, sewer: Sewer, silt: Silt, depths: [F64], clock: F64) {
   for tunnel in sewer.tunnels {
-    course = Course(sewer, tunnel)
-    surface = surface_of(course, depths[tunnel.first_cell..tunnel.end_cell()], 0.0)
-    under_crust = surface_of(course, depths[tunnel.first_cell..tunnel.end_cell()], 1.8)
-    floor = course.line(0.0).reversed()
-    polygon(pen, crust_color, surface + floor)
-    polygon(pen, silt_color, under_crust + floor)
+    surface = surface_of(Course(sewer, tunnel), depths[tunnel.first_cell..tunnel.end_cell()], -1.2)
+    shift = clock * F64(tunnel.flow(silt))
+    line(pen, "rgb(110 200 225 / 0.6)", 1.6, surface, dashes: [14.0, 9.0, 4.0, 13.0], shift: shift)
+  }
+}
+
+// Each suspended unit is one speck. The water moves a cell at each tick, so a speck's place is
+// keyed by its cell less the ticks, which stays the same as it travels.
+pub fn draw_suspended(pen: Pen, flush: Flush, depths: [F64], part_tick: F64) {
+  for tunnel in flush.sewer.tunnels {
+    course = Course(flush.sewer, tunnel)
+    for cell in tunnel.first_cell..tunnel.end_cell() {
+      units = flush.silt.suspended[cell]
+      if units == 0 { continue }
+      (along, puff) = (F64(cell - tunnel.first_cell) + part_tick - 1.0, cell - flush.ticks)
+      bed = min(depths[cell], course.bore - 10.0)
+      glow(pen, "200 155 85", min(0.1 * F64(units), 0.5), course.at(along + 0.5, bed + 6.0), 20.0)
+      for unit in 0..units {
+        lift = bed + 3.0 + (course.bore - bed - 6.0) * 0.7 * speckle(puff, 2 * unit).powi(2)
+        speck = course.at(along + speckle(puff, 2 * unit + 1), lift)
+        box(pen, "#f0cd8a", speck.x - 1.3, speck.y - 1.3, 2.6, 2.6)
+      }
+    }
   }
 }
 

@@ -68,3 +68,8 @@ pub fn shape(pen: Pen, color: Str, at: Point, path: Str) {
   pen.fill(Path2D(path))
   pen.restore()
 }
+
+// A number from 0 up to 1 that looks random, and is always the same for the same arguments.
+pub fn speckle(a: Int, b: Int) -> F64 {
+  ((F64(a) * 12.9898 + F64(b) * 78.233).sin() * 43758.5453).floor_mod(1.0)
+}

@@ -1,66 +1,54 @@
 // Puts the parts of the cutaway together, over its backdrop.
 import browser
-import ../rules/flush { Plan, most_barrels }
+import ../rules/flush { Plan, cups_per_barrel, most_barrels }
 import ../rules/job { Job }
 import ../words
 import ./gates { Gate }
 import ./globe
-import ./layout { Course, Point, floor_at }
+import ./motion { Motion }
 import ./mud
-import ./pen { Pen, line, shape }
-import ./profile
+import ./pen { Pen }
+import ./route
 import ./signs
+import ./water
 
-pub fn draw(pen: Pen, job: Job, plan: Plan, letter_size: F64) {
+// `part_tick` is how far the running flush is toward its next tick, from 0 to 1.
+pub fn draw(pen: Pen, job: Job, plan: Plan, motion: Motion, part_tick: F64, letter_size: F64) {
   sewer = job.district.sewer
+  running = job.running()
   draw_gates(pen, job, plan)
-  mud.draw_beds(pen, sewer, profile.depths(job))
+  if running is some(flush) { water.draw_behind(pen, flush, motion.clock) }
+  mud.draw_beds(pen, sewer, motion.depths)
+  mud.draw_trickles(pen, sewer, job.silt(), motion.depths, motion.clock)
   mud.draw_rooms(pen, job.district, job.silt())
-  draw_route(pen, job, plan)
+  if job.stage() == :planning { route.draw(pen, job, plan) }
 
-  radius = F64(plan.ball.inches) / 2.0
-  globe.draw(
-    pen,
-    floor_at(sewer.junctions[plan.entrance]) - Point { x: radius, y: radius },
-    radius,
-    0.4,
-  )
+  globe.draw(pen, motion.ball, F64(plan.ball.inches) / 2.0, motion.spin)
+  if running is some(flush) {
+    mud.draw_suspended(pen, flush, motion.depths, part_tick)
+    if flush.ending != :came_out { water.draw_jet(pen, flush, motion.clock) }
+  }
+
   for sign in signs.for_tunnels(sewer, job.silt()) + signs.for_rooms(job) {
     signs.draw(pen, sign, letter_size)
   }
 }
 
 fn draw_gates(pen: Pen, job: Job, plan: Plan) {
+  cups = match job.stage() {
+    :planning => plan.barrels * cups_per_barrel
+    :flushing | :won | :lost => job.running()?.dammed else 0
+  }
+
   for entrance in job.district.entrances {
     is_chosen = entrance == plan.entrance
-    level = if is_chosen { F64(plan.barrels) / F64(most_barrels) } else { 0.0 }
-    letter = words.gate_letter(job.district, entrance)
-    gates.draw(pen, job.district.sewer.junctions[entrance], Gate {
-      letter,
+    gate = Gate {
+      letter: words.gate_letter(job.district, entrance),
       is_chosen,
-      level,
-      is_open: false,
-    })
+      level: if is_chosen { F64(cups) / F64(most_barrels * cups_per_barrel) } else { 0.0 },
+      is_open: is_chosen and job.stage() == :flushing,
+    }
+
+    gates.draw(pen, job.district.sewer.junctions[entrance], gate)
   }
-}
-
-// A dotted line shows where the ball would go, and ends in a cross if that isn't the trap.
-fn draw_route(pen: Pen, job: Job, plan: Plan) {
-  sewer = job.district.sewer
-  route = sewer.likely_route(plan.entrance, plan.ball, job.silt())
-  lift = F64(plan.ball.inches) / 2.0 + 4.0
-  end = sewer.junctions[route.last()?.to else plan.entrance]
-  color = if end.site == :trap { "#b9f0c6" } else { "#ff8f7d" }
-  line(pen, color, 3.0, route.flat_map(tunnel => Course(sewer, tunnel).line(lift)), dashes: [
-    7.0, 9.0,
-  ])
-
-  arrow = "M0-9 15 0 0 9z"
-  cross = "M2-7 5-10 12-3 19-10 22-7 15 0 22 7 19 10 12 3 5 10 2 7 9 0z"
-  shape(
-    pen,
-    color,
-    floor_at(end) - Point { y: lift },
-    if end.site == :trap { arrow } else { cross },
-  )
 }

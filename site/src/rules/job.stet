@@ -35,8 +35,13 @@ pub fn Job.spilled(self) -> Int { @district.sewer.spilled(@silt()) }
 
 pub fn Job.barrels_used(self) -> Int { @flushes.sum(flush => flush.plan.barrels) }
 
+pub fn Job.running(self) -> read Flush? {
+  flush = try @flushes.last()
+  if flush.is_over() { none } else { flush }
+}
+
 pub fn Job.stage(self) -> Stage {
-  if @flushes.last() is some(flush) and not flush.is_over() { return :flushing }
+  if @running() is not none { return :flushing }
   if @silt().trapped >= @district.contract.quota { return :won }
   if @flushes.size >= @district.contract.flushes { :lost } else { :planning }
 }

@@ -1,0 +1,49 @@
+import test_tabs { becomes_true, css, wait }
+import ./helpers { color_at, flush, is_ball, is_silt, is_water, open_game }
+
+with test_tabs
+
+// In Mudlark Lane the floor is at 330 under the first drift, which is 21 inches deep at x = 335.
+test "the drift is drawn as deep as it is, and is gone after the ball has passed" {
+  tab = open_game()
+  expect is_silt(color_at(tab, 337.0, 318.0)) and not is_silt(color_at(tab, 337.0, 306.0))
+  expect is_ball(color_at(tab, 112.0, 262.0))
+  flush(tab, 65)
+  expect not is_silt(color_at(tab, 337.0, 318.0)) and not is_silt(color_at(tab, 337.0, 327.0))
+}
+
+// The pit's floor is at 532, and 334 units of a quota of 300 fill it to 474.
+test "the trap and the cellar show what reached them" {
+  tab = open_game()
+  expect not is_silt(color_at(tab, 1100.0, 528.0)) and not is_silt(color_at(tab, 797.0, 610.0))
+  flush(tab, 65)
+  expect is_silt(color_at(tab, 1100.0, 528.0)) and is_silt(color_at(tab, 797.0, 610.0))
+  expect is_silt(color_at(tab, 1100.0, 483.0)) and not is_silt(color_at(tab, 1100.0, 470.0))
+  expect not is_silt(color_at(tab, 797.0, 594.0))
+}
+
+test "a flush plays out by itself, with stalls and surges on the way" {
+  tab = open_game()
+  tab.type("Water", "30")
+  tab.click("Open the gate")
+  expect tab.is_disabled("Open the gate") and tab.is_disabled("Water")
+  expect tab.texts(css(".forces span")) == ["Water pushes", "0", "Bank holds", "31"]
+  expect is_water(color_at(tab, 74.0, 215.0))
+  for word in ["Creeping", "Surging", "Stalled"] {
+    expect becomes_true(8s, () => tab.is_visible(word))
+  }
+
+  expect becomes_true(15s, () => tab.is_enabled("Open the gate"))
+}
+
+test "a flush waits while the player is in another district, and goes on with its own ball" {
+  tab = open_game()
+  tab.click("Open the gate")
+  tab.click("Bath Street")
+  tab.click("Terrier, 32 inches")
+  wait(3s)
+  expect not tab.is_visible("Skip to the end")
+  tab.click("Mudlark Lane")
+  expect tab.is_visible("Filling") and tab.is_checked("Duchess, 56 inches")
+  expect becomes_true(3s, () => tab.is_visible("Surging"))
+}
