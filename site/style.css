@@ -135,6 +135,25 @@ aside section, .planner, .strip {
 .bar > div { height: 100%; background: var(--silt); transition: width 100ms linear }
 .bar.push > div { background: var(--water) }
 
+.report { display: flex; flex-wrap: wrap; align-items: center; gap: 8px 16px }
+.account { flex: 1 1 18rem }
+.account strong { font: 700 1.2rem var(--font-heading) }
+.account p { font-size: 0.93rem }
+
+.star { color: #5f5249 }
+.star.lit { color: var(--brass) }
+.report .stars { font-size: 2rem; line-height: 1 }
+
+.tally ul { display: grid; gap: 9px; margin: 0; padding: 0; list-style: none }
+.tally li { display: grid; grid-template-columns: 1.4rem 1fr auto; align-items: center; font-size: 0.93rem }
+.tally .star { grid-row: span 2; font-size: 1.1rem }
+.tally strong { font-variant-numeric: tabular-nums }
+.tally .bar { grid-column: 2 / 4; height: 6px }
+.tally .goal .bar > div { background: var(--good) }
+.tally .broken .bar > div { background: var(--bad) }
+.tally .broken :is(.star, strong) { color: var(--bad) }
+.census { font-size: 0.78rem; font-variant-numeric: tabular-nums }
+
 @media (max-width: 900px) {
   .page { padding-inline: 10px }
   main { grid-template-columns: minmax(0, 1fr) }

@@ -4,7 +4,9 @@ import ./cutaway { Cutaway }
 import ./game
 import ./gauges { Gauges }
 import ./planner { Planner }
+import ./report { Report }
 import ./rules/districts { districts }
+import ./tally { Tally }
 
 view Page() {
   <div class="page dark">
@@ -16,7 +18,11 @@ view Page() {
       <div class="stage" tabindex="-1">
         <Cutaway/>
         <div class="strip">
-          if game.job.running() is some(flush) { <Gauges key={game.district_index} flush={flush}/> }
+          if game.job.running() is some(flush) {
+            <Gauges key={game.district_index} flush={flush}/>
+          } else {
+            <Report/>
+          }
         </div>
       </div>
       <aside>
@@ -25,6 +31,7 @@ view Page() {
           <p>{game.district.story}</p>
         </hgroup>
         <Planner/>
+        <Tally/>
       </aside>
     </main>
   </div>

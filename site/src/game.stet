@@ -35,6 +35,17 @@ pub fn choose_entrance(entrance: Int) {
 pub fn open_gate() { @jobs[@district_index].open_gate(@plan) }
 pub fn skip() { @jobs[@district_index].finish_flush() }
 
+// The plan that's taken back is left in the planner, since the player will want to adjust it.
+pub fn undo() {
+  @plan = @job.flushes.last()?.plan else return
+  @jobs[@district_index].undo()
+}
+
+pub fn start_over() {
+  @plan = @job.flushes.first()?.plan else return
+  @jobs[@district_index] = Job(@district)
+}
+
 task run_flush {
   run while @stage == :flushing
 

@@ -17,12 +17,13 @@ pub view Gauges(flush: Flush) {
   }
 
   <div class="gauges">
+    // This comes first, so that a late click on it can't land on the report's buttons.
+    <button autofocus on.click={game.skip()}>"Skip to the end"</button>
     <strong class="motion">{@motion}</strong>
     <div class="forces">
       <Force name="Water pushes" force={flush.push()} kind="push"/>
       <Force name="Bank holds" force={flush.hold()} kind="hold"/>
     </div>
-    <button autofocus on.click={game.skip()}>"Skip to the end"</button>
   </div>
 }
 

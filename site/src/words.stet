@@ -1,6 +1,7 @@
 // What the page says about plans and flushes.
-import ./rules/flush { Flush, Plan }
+import ./rules/flush { Flush, Plan, cups_per_barrel, steps_per_cell }
 import ./rules/job { District, Job }
+import ./rules/sewer { cell_inches }
 
 // The entrances are lettered, in the order that the district lists them.
 pub fn gate_letter(district: District, entrance: Int) -> Text {
@@ -33,4 +34,57 @@ pub fn motion(flush: Flush) -> Str {
     1..=29 => "Creeping"
     else => "Surging"
   }
+}
+
+pub fn verdict(job: Job) -> Text {
+  terms = job.district.contract
+  match job.stage() {
+    :planning | :flushing =>
+      "{(terms.flushes - job.flushes.size).with_noun("flush", "flushes")} left"
+    :lost =>
+      "Out of flushes, and {(terms.quota - job.silt().trapped).with_noun("unit", "units")} short"
+    :won if job.stars() == 3 => "A splendid job!"
+    :won => "The quota is met, but {faults(job).join(" and ")}"
+  }
+}
+
+fn faults(job: Job) -> List<Text> {
+  var found = List<Text>()
+  if job.spilled() > job.district.contract.spill_limit { found.push("too much was spilled") }
+  if job.barrels_used() > job.district.contract.water_limit {
+    found.push("too much water was used")
+  }
+
+  found
+}
+
+// How the latest flush went, or how to begin if there hasn't been one.
+pub fn account(job: Job) -> Text {
+  flush = job.flushes.last()
+    else return "Choose a ball, an entrance and how much water to store, and then open the gate. Chase the silt into the trap, and keep it out of everywhere else."
+
+  haul = job.haul(job.flushes.size - 1)
+  spare = flush.spare / cups_per_barrel
+  leftover = if spare == 0 {
+    ""
+  } else {
+    ", with {spare.with_noun("barrel", "barrels")} still behind it"
+  }
+
+  "The {flush.plan.ball.title} {ending(flush)}{leftover}. It trapped {haul.trapped} and spilled {haul.spilled}."
+}
+
+pub fn ending(flush: Flush) -> Text {
+  match (flush.ending, flush.sewer.junctions[flush.tunnel.to].site) {
+    (none, _) => "is on its way"
+    (some(:came_out), :spill(place)) => "burst into the {place.title}"
+    (some(:came_out), _) => "reached the trap"
+    (some(:wedged), _) => "wedged at the narrows"
+    (some(:stranded), _) => "ran out of water after {feet_rolled(flush)} feet"
+  }
+}
+
+fn feet_rolled(flush: Flush) -> Int {
+  cells = flush.passed.sum(tunnel => tunnel.length) + flush.along / steps_per_cell
+  cells * cell_inches / 12
 }

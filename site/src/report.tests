@@ -1,0 +1,95 @@
+import test_tabs { BrowserTab, css, wait }
+import ./helpers { color_at, flush, is_silt, open_game }
+
+with test_tabs
+
+fn figures(tab: BrowserTab) -> List<Text> { tab.texts(css(".tally strong")) }
+fn report(tab: BrowserTab) -> List<Text> { tab.texts(css(".account > *")) }
+
+// The tunnels have 19, 26 and 17 cells, at depths of 7, 7 and 2, and the drifts add 40 and 54.
+test "the contract starts with all the silt settled" {
+  tab = open_game()
+  expect tab.texts(css(".tally li > span:nth-child(2)"))
+    == ["Trap at least 300 units", "Spill at most 20 units", "Use at most 70 barrels"]
+  expect figures(tab) == ["0", "0", "0"] and report(tab)[0] == "3 flushes left"
+  expect tab.is_visible("436 settled + 0 suspended + 0 trapped = 436")
+}
+
+test "the count of silt adds up all the way through a flush" {
+  tab = open_game()
+  tab.click("Open the gate")
+  for _ in 0..6 {
+    wait(1500ms)
+    counts = tab.texts(css(".census"))[0].words().list().filter_map(word => word.to_int())
+    expect counts[1] > 0 and counts[..3].sum() == 436
+  }
+}
+
+test "a good flush wins three stars, and leads on to the next district" {
+  tab = open_game()
+  flush(tab, 65)
+  expect figures(tab) == ["334", "12", "65"] and tab.count(css(".tally .lit")) == 3
+  expect report(tab) == [
+    "A splendid job!",
+    "The Duchess reached the trap, with 8 barrels still behind it. It trapped 334 and spilled 12.",
+  ]
+  expect tab.is_visible(css(".report [aria-label='3 of 3 stars']"))
+    and tab.is_disabled("Open the gate")
+  tab.double_click("Next district")
+  expect tab.texts(css("h2")) == ["Pudding Row"] and figures(tab) == ["0", "0", "0"]
+}
+
+test "wasted water costs a star" {
+  tab = open_game()
+  flush(tab, 75)
+  expect report(tab)[0] == "The quota is met, but too much water was used"
+  expect tab.texts(css(".tally .broken strong")) == ["75"] and tab.count(css(".report .lit")) == 2
+}
+
+test "the report says where a ball went wrong" {
+  tab = open_game()
+  tab.click("Pudding Row")
+  flush(tab, 80)
+  expect report(tab)[0] == "2 flushes left"
+    and report(tab)[1].starts_with("The Duchess wedged at the narrows")
+  tab.click("Start over")
+  tab.click("Terrier, 32 inches")
+  flush(tab, 100)
+  expect report(tab)[1].starts_with("The Terrier burst into the bakery")
+}
+
+test "a lost job can be undone a flush at a time, and each plan comes back to be changed" {
+  tab = open_game()
+  for barrels in [10, 15, 10] { flush(tab, barrels) }
+  expect report(tab)[0] == "Out of flushes, and 300 units short" and figures(tab)[2] == "35"
+  expect tab.is_disabled("Open the gate") and not tab.is_visible("Next district")
+  tab.click("Undo")
+  tab.click("Undo")
+  expect report(tab)[0] == "2 flushes left" and tab.value("Water") == "15"
+  expect report(tab)[1] == "The Duchess ran out of water after 11 feet. It trapped 0 and spilled 0."
+}
+
+test "a second click on Skip doesn't land on the buttons that replace it" {
+  tab = open_game()
+  tab.click("Open the gate")
+  skip = tab.bounding_box("Skip to the end")
+  tab.click("Skip to the end")
+  expect tab.count(css(".strip button")) == 2
+  expect not tab.bounding_boxes(css(".strip button")).any(button => button.overlaps(skip))
+}
+
+test "starting over puts the silt back" {
+  tab = open_game()
+  flush(tab, 65)
+  tab.click("Start over")
+  expect figures(tab) == ["0", "0", "0"] and is_silt(color_at(tab, 337.0, 318.0))
+  expect tab.is_enabled("Open the gate") and not tab.is_visible("Undo")
+}
+
+test "a ball that's too big can't be sent in" {
+  tab = open_game()
+  tab.click("Bath Street")
+  expect tab.is_disabled("Open the gate")
+  tab.click("Gate C")
+  expect tab.is_enabled("Open the gate")
+}
