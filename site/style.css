@@ -54,6 +54,7 @@ nav button[aria-current="true"] { border-color: var(--brass); background: #3a2d1
 main {
   display: grid;
   grid-template-columns: minmax(0, 1fr) 330px;
+  grid-template-rows: auto 1fr;
   gap: 12px 20px;
   align-items: start;
 }
@@ -61,7 +62,7 @@ main {
 .stage { display: grid; gap: 10px; outline: none }
 canvas { display: block; width: 100%; aspect-ratio: 1200 / 720; border-radius: 8px }
 
-aside { display: grid; gap: 14px }
+aside { display: grid; grid-row: span 2; gap: 12px }
 aside hgroup p { font-size: 0.93rem; line-height: 1.4 }
 
 .good { color: var(--good) }
@@ -156,5 +157,6 @@ aside section, .planner, .strip {
 
 @media (max-width: 900px) {
   .page { padding-inline: 10px }
-  main { grid-template-columns: minmax(0, 1fr) }
+  main { grid-template-columns: minmax(0, 1fr); grid-template-rows: none }
+  aside { grid-row: auto }
 }

@@ -3,6 +3,7 @@
 import ./cutaway { Cutaway }
 import ./game
 import ./gauges { Gauges }
+import ./logbook { Logbook }
 import ./planner { Planner }
 import ./report { Report }
 import ./rules/districts { districts }
@@ -33,6 +34,7 @@ view Page() {
         <Planner/>
         <Tally/>
       </aside>
+      <Logbook/>
     </main>
   </div>
 }
