@@ -48,6 +48,7 @@ nav button {
   line-height: 1.15;
 }
 
+nav .stars { font-size: 0.75rem }
 nav button:hover { background: var(--panel) }
 nav button[aria-current="true"] { border-color: var(--brass); background: #3a2d1a }
 

@@ -7,7 +7,8 @@ import ./logbook { Logbook }
 import ./planner { Planner }
 import ./report { Report }
 import ./rules/districts { districts }
-import ./tally { Tally }
+import ./saved
+import ./tally { Stars, Tally }
 
 view Page() {
   <div class="page dark">
@@ -45,11 +46,12 @@ view Districts() {
       <button
         class="plain"
         aria-label={district.name}
-        title={district.name}
+        title="{district.name}: {saved.best_stars(district.name)} of 3 stars"
         aria-current={index == game.district_index}
         on.click={game.visit(index)}
       >
         "{index + 1}"
+        <Stars count={saved.best_stars(district.name)}/>
       </button>
     }
   </nav>

@@ -3,11 +3,19 @@ import ./rules/ball { Ball }
 import ./rules/districts { districts }
 import ./rules/flush { Barrels, Plan, ticks_per_second }
 import ./rules/job { Job }
+import ./saved
 
 // Every district keeps its job while the player looks at another.
 var jobs: List<Job> = districts.map(district => Job(district))
-pub var district_index = 0
-pub var plan = Plan { ball: :duchess, entrance: districts[0].entrances[0], barrels: 50 }
+
+// The page opens at the first district that hasn't been won.
+pub var district_index: Int = districts.find_where(it => saved.best_stars(it.name) == 0) else 0
+
+pub var plan = Plan {
+  ball: :duchess,
+  entrance: districts[@district_index].entrances[0],
+  barrels: 50,
+}
 
 // How far the running flush is toward its next tick, from 0 to 1.
 pub var part_tick = 0.0
@@ -33,7 +41,13 @@ pub fn choose_entrance(entrance: Int) {
 }
 
 pub fn open_gate() { @jobs[@district_index].open_gate(@plan) }
-pub fn skip() { @jobs[@district_index].finish_flush() }
+
+pub fn skip() {
+  @jobs[@district_index].finish_flush()
+  save_stars()
+}
+
+fn save_stars() { saved.record_stars(@district.name, @job.stars()) }
 
 // The plan that's taken back is left in the planner, since the player will want to adjust it.
 pub fn undo() {
@@ -60,5 +74,7 @@ task run_flush {
       @jobs[@district_index].tick()
       @part_tick -= 1.0
     }
+
+    save_stars()
   }
 }

@@ -1,0 +1,38 @@
+import test_tabs { BrowserTab, css, wait }
+import ./helpers { flush, open_game }
+
+with test_tabs
+
+fn stars_in_nav(tab: BrowserTab) -> List<Int> {
+  List.filled_by(6, index => tab.count(css("nav button:nth-child({index + 1}) .lit")))
+}
+
+test "a district keeps its best stars through worse tries and a reload" {
+  tab = open_game()
+  flush(tab, 75)
+  expect stars_in_nav(tab) == [2, 0, 0, 0, 0, 0]
+  for barrels in [65, 80] {
+    tab.click("Undo")
+    flush(tab, barrels)
+    expect stars_in_nav(tab) == [3, 0, 0, 0, 0, 0]
+  }
+
+  tab.reload()
+  expect stars_in_nav(tab) == [3, 0, 0, 0, 0, 0]
+  expect tab.texts(css("h2")) == ["Pudding Row"]
+}
+
+test "a win that's watched to the end is saved too" {
+  tab = open_game()
+  tab.type("Water", "100")
+  tab.click("Open the gate")
+  wait(12s)
+  expect stars_in_nav(tab) == [2, 0, 0, 0, 0, 0]
+}
+
+test "damaged progress counts as none" {
+  tab = open_game()
+  tab.store(:local, "sewer-ball-progress", `{"best":{"Mudlark Lane":7}}`)
+  tab.reload()
+  expect stars_in_nav(tab) == [0, 0, 0, 0, 0, 0] and tab.texts(css("h2")) == ["Mudlark Lane"]
+}
