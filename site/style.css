@@ -34,6 +34,8 @@ body { background: #161212 }
 h1 { margin-right: auto; color: var(--brass); font-size: 1.8rem; letter-spacing: 0.01em }
 h2 { font: 700 1.45rem / 1.2 var(--font-heading) }
 
+.options { display: flex; align-items: center; gap: 16px; font-size: 0.9rem }
+
 nav { display: flex; gap: 6px }
 
 nav button {

@@ -14,6 +14,7 @@ view Page() {
   <div class="page dark">
     <header>
       <h1>"The Great Sewer Ball"</h1>
+      <Options/>
       <Districts/>
     </header>
     <main>
@@ -37,6 +38,20 @@ view Page() {
       </aside>
       <Logbook/>
     </main>
+  </div>
+}
+
+view Options() {
+  <div class="options">
+    <label>
+      <input
+        type="checkbox"
+        role="switch"
+        checked={saved.follows_ball}
+        on.change={saved.set_follows_ball(checked)}
+      />
+      "Follow the ball"
+    </label>
   </div>
 }
 

@@ -24,6 +24,7 @@ test "the trap and the cellar show what reached them" {
 
 test "a flush plays out by itself, with stalls and surges on the way" {
   tab = open_game()
+  tab.click("Follow the ball")
   tab.type("Water", "30")
   tab.click("Open the gate")
   expect tab.is_disabled("Open the gate") and tab.is_disabled("Water")
@@ -46,4 +47,26 @@ test "a flush waits while the player is in another district, and goes on with it
   tab.click("Mudlark Lane")
   expect tab.is_visible("Filling") and tab.is_checked("Duchess, 56 inches")
   expect becomes_true(3s, () => tab.is_visible("Surging"))
+}
+
+// The cistern stays in its place only while the whole sewer is in view.
+test "the camera follows the ball unless it's told not to, and that choice is remembered" {
+  tab = open_game()
+  tab.type("Water", "100")
+  tab.click("Open the gate")
+  wait(2s)
+  expect not is_water(color_at(tab, 80.0, 143.0))
+  tab.click("Follow the ball")
+  wait(3s)
+  expect is_water(color_at(tab, 80.0, 143.0))
+  tab.reload()
+  expect not tab.is_checked("Follow the ball")
+}
+
+test "the camera starts still for someone who wants less motion" {
+  tab = open_game()
+  expect tab.is_checked("Follow the ball")
+  tab.set_reduced_motion(true)
+  tab.reload()
+  expect not tab.is_checked("Follow the ball")
 }

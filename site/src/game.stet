@@ -5,6 +5,9 @@ import ./rules/flush { Barrels, Plan, ticks_per_second }
 import ./rules/job { Job }
 import ./saved
 
+// A hidden tab gets no frames, so any longer gap between two counts as this many milliseconds.
+pub const longest_frame = 250.0
+
 // Every district keeps its job while the player looks at another.
 var jobs: List<Job> = districts.map(district => Job(district))
 
@@ -66,9 +69,7 @@ task run_flush {
   var last_frame = await Window.next_frame()
   loop {
     now = await Window.next_frame()
-
-    // A hidden tab gets no frames, so a long gap counts as a short one.
-    @part_tick += min(now - last_frame, 250.0) / 1000.0 * F64(ticks_per_second)
+    @part_tick += min(now - last_frame, longest_frame) / 1000.0 * F64(ticks_per_second)
     last_frame = now
     while @part_tick >= 1.0 {
       @jobs[@district_index].tick()
