@@ -8,6 +8,7 @@ import ./planner { Planner }
 import ./report { Report }
 import ./rules/districts { districts }
 import ./saved
+import ./sound
 import ./tally { Stars, Tally }
 
 view Page() {
@@ -51,6 +52,10 @@ view Options() {
         on.change={saved.set_follows_ball(checked)}
       />
       "Follow the ball"
+    </label>
+    <label>
+      <input type="checkbox" role="switch" checked={sound.is_on} on.change={sound.switch(checked)}/>
+      "Sound"
     </label>
   </div>
 }
