@@ -158,6 +158,11 @@ aside section, .planner, .strip {
 .tally .broken :is(.star, strong) { color: var(--bad) }
 .census { font-size: 0.78rem; font-variant-numeric: tabular-nums }
 
+.help { width: min(40rem, 94vw); max-width: none }
+.help dl { display: grid; grid-template-columns: auto 1fr; gap: 10px 16px }
+.help dt { color: var(--brass); font: 700 1.1rem / 1.3 var(--font-heading) }
+.help dd { margin: 0 }
+
 @media (max-width: 900px) {
   .page { padding-inline: 10px }
   main { grid-template-columns: minmax(0, 1fr); grid-template-rows: none }

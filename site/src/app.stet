@@ -3,6 +3,7 @@
 import ./cutaway { Cutaway }
 import ./game
 import ./gauges { Gauges }
+import ./help { Help }
 import ./logbook { Logbook }
 import ./planner { Planner }
 import ./report { Report }
@@ -57,6 +58,7 @@ view Options() {
       <input type="checkbox" role="switch" checked={sound.is_on} on.change={sound.switch(checked)}/>
       "Sound"
     </label>
+    <Help/>
   </div>
 }
 
