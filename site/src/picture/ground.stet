@@ -20,8 +20,8 @@ pub fn draw(pen: Pen, edit rng: Rng, district: District) {
 
   // All the walls go down before any hollow, so that the tunnels open into each other.
   for foot in shafts { draw_shaft(pen, foot) }
-  for room in rooms { cover(pen, "#6f6a66", room, margin: wall) }
   for course in courses { draw_wall(pen, course) }
+  for room in rooms { cover(pen, "#6f6a66", room, margin: wall) }
   for foot in shafts { box(pen, hollow, foot.x - 11.0, foot.y - 84.0, 22.0, 64.0) }
   for course in courses { draw_hollow(pen, course) }
   for course in courses { line(pen, "#a8654a", 3.0, course.line(-1.5)) }

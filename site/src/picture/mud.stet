@@ -5,7 +5,7 @@ import ../rules/job { District }
 import ../rules/sewer { Sewer }
 import ../rules/silt { Silt }
 import ./layout { Area, Course, Point, room_at }
-import ./pen { Pen, box, glow, line, polygon, speckle }
+import ./pen { Pen, box, disc, glow, line, polygon, speckle }
 
 const silt_color = "#a87838"
 const crust_color = "#dcae62"
@@ -47,7 +47,7 @@ pub fn draw_suspended(pen: Pen, flush: Flush, depths: [F64], part_tick: F64) {
       for unit in 0..units {
         lift = bed + 3.0 + (course.bore - bed - 6.0) * 0.7 * speckle(puff, 2 * unit).powi(2)
         speck = course.at(along + speckle(puff, 2 * unit + 1), lift)
-        box(pen, "#f0cd8a", speck.x - 1.3, speck.y - 1.3, 2.6, 2.6)
+        disc(pen, "#f0cd8a", speck, 1.4)
       }
     }
   }

@@ -21,7 +21,10 @@ pub fn draw(pen: Pen, job: Job, plan: Plan, motion: Motion, part_tick: F64, lett
   mud.draw_beds(pen, sewer, motion.depths)
   mud.draw_trickles(pen, sewer, job.silt(), motion.depths, motion.clock)
   mud.draw_rooms(pen, job.district, job.silt())
-  if job.stage() == :planning { route.draw(pen, job, plan) }
+  if job.stage() == :planning {
+    route.draw_stops(pen, job)
+    route.draw_forecast(pen, job, plan)
+  }
 
   globe.draw(pen, motion.ball, F64(plan.ball.inches) / 2.0, motion.spin)
   if running is some(flush) {

@@ -3,7 +3,7 @@ import browser
 import ../rules/flush { Flush, steps_per_cell }
 import ../rules/sewer { cell_inches }
 import ./layout { Course, Point, shaft_foot, street }
-import ./pen { Pen, disc, glow, line, polygon, speckle }
+import ./pen { Pen, line, polygon, speckle }
 
 // The cups of water that it takes to reach the top of the ball.
 const cups_to_fill = 3200.0
@@ -66,19 +66,29 @@ fn draw_fall(pen: Pen, foot: Point, clock: F64) {
   }
 }
 
-// Streaks fan out from under the ball, further and wider the stronger the jet is.
+// Streaks fan out from under the ball and up the bank, further the stronger the jet is.
 pub fn draw_jet(pen: Pen, flush: Flush, clock: F64) {
   inches = F64(flush.plan.ball.inches)
-  strength = min(F64(flush.jet) / 90.0, 1.3)
-  glow(pen, "150 230 250", 0.4 * strength, on_trail(flush, inches * 0.15, 5.0), 34.0)
-  for index in 0..min(flush.jet / 2, 44) {
-    age = (clock * 2.4 + speckle(index, 1)).floor_mod(1.0)
-    rise = inches * 0.6 * speckle(index, 2).powi(2)
-    streak = [age, age + 0.07, age + 0.14].map(part => {
-      on_trail(flush, inches / 2.0 - part * (inches + 55.0 * strength), 2.0 + rise * part * part)
-    })
+  strength = strength_of(flush)
 
-    line(pen, "rgb(205 244 255 / {0.95 * (1.0 - age)})", 1.8, streak)
-    if index % 4 == 0 { disc(pen, "rgb(255 255 255 / {1.0 - age})", streak[2], 1.4) }
+  for size in [0.6, 0.8, 1.0] {
+    edge = List.filled_by(9, step => spray(flush, size * F64(step) / 8.0, inches * 0.5 * strength))
+    polygon(pen, "rgb(80 190 225 / {0.3 * strength})", edge + [spray(flush, size * 1.1, 0.0)])
   }
+
+  for index in 0..min(flush.jet * 2 / 3, 60) {
+    age = (clock * 2.4 + speckle(index, 1)).floor_mod(1.0)
+    rise = inches * 0.5 * speckle(index, 2)
+    streak = [age, age + 0.06, age + 0.12].map(part => spray(flush, part, rise))
+    line(pen, "rgb(215 246 255 / {1.0 - age * age})", 1.3, streak)
+  }
+}
+
+fn strength_of(flush: Flush) -> F64 { min(F64(flush.jet) / 80.0, 1.3) }
+
+// `part` runs from 0 under the ball to 1 at the jet's tip, which is `rise` off the floor.
+fn spray(flush: Flush, part: F64, rise: F64) -> Point {
+  inches = F64(flush.plan.ball.inches)
+  reach = inches * 0.7 + 32.0 * strength_of(flush)
+  on_trail(flush, inches / 2.0 - part * reach, 1.5 + rise * part.powi(3))
 }
