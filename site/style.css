@@ -17,7 +17,8 @@
 body { background: #161212 }
 
 .page {
-  max-width: 1640px;
+  /* The picture is kept short enough for the strip under it to show. */
+  max-width: clamp(1080px, (100dvh - 170px) * 1200 / 720 + 390px, 1900px);
   margin: 0 auto;
   padding: 0 20px 24px;
   background: none;
@@ -31,10 +32,11 @@ body { background: #161212 }
   padding: 10px 0;
 }
 
-h1 { margin-right: auto; color: var(--brass); font-size: 1.8rem; letter-spacing: 0.01em }
+h1 { margin: 0 auto 0 0; color: var(--brass); font-size: 1.8rem; letter-spacing: 0.01em }
 h2 { font: 700 1.45rem / 1.2 var(--font-heading) }
 
-.options { display: flex; align-items: center; gap: 16px; font-size: 0.9rem }
+.options { display: flex; align-items: center; gap: 20px; font-size: 0.9rem }
+.options label { gap: 7px }
 
 nav { display: flex; gap: 6px }
 
@@ -42,7 +44,7 @@ nav button {
   display: grid;
   place-content: center;
   width: 48px;
-  height: 42px;
+  height: 46px;
   border: 1px solid var(--rule);
   border-radius: 6px;
   text-align: center;
@@ -57,15 +59,14 @@ nav button[aria-current="true"] { border-color: var(--brass); background: #3a2d1
 main {
   display: grid;
   grid-template-columns: minmax(0, 1fr) 330px;
-  grid-template-rows: auto 1fr;
-  gap: 12px 20px;
+  grid-template-rows: auto auto 1fr;
+  gap: 10px 20px;
   align-items: start;
 }
 
-.stage { display: grid; gap: 10px; outline: none }
 canvas { display: block; width: 100%; aspect-ratio: 1200 / 720; border-radius: 8px }
 
-aside { display: grid; grid-row: span 2; gap: 12px }
+aside { display: grid; grid-row: 1 / 4; grid-column: 2; gap: 12px }
 aside hgroup p { font-size: 0.93rem; line-height: 1.4 }
 
 .good { color: var(--good) }
@@ -123,7 +124,7 @@ aside section, .planner, .strip {
 .planner:disabled > :not(button) { pointer-events: none }
 .planner > button { width: 100%; min-height: 42px; font-size: 1.05rem }
 
-.strip { align-items: center; min-height: 80px; padding-block: 10px }
+.strip { align-items: center; min-height: 80px; padding-block: 10px; outline: none }
 .gauges { display: flex; flex-wrap: wrap; align-items: center; gap: 8px 20px }
 .motion { width: 6.5rem; font: 700 1.4rem var(--font-heading) }
 
@@ -156,6 +157,8 @@ aside section, .planner, .strip {
 .tally .goal .bar > div { background: var(--good) }
 .tally .broken .bar > div { background: var(--bad) }
 .tally .broken :is(.star, strong) { color: var(--bad) }
+.tally p { margin: 0 }
+.spill { font-size: 0.87rem }
 .census { font-size: 0.78rem; font-variant-numeric: tabular-nums }
 
 .help { width: min(40rem, 94vw); max-width: none }
@@ -163,8 +166,28 @@ aside section, .planner, .strip {
 .help dt { color: var(--brass); font: 700 1.1rem / 1.3 var(--font-heading) }
 .help dd { margin: 0 }
 
+@media (prefers-reduced-motion: no-preference) {
+  .report .star.lit { display: inline-block; animation: award 500ms backwards }
+  .report .star:nth-child(2) { animation-delay: 200ms }
+  .report .star:nth-child(3) { animation-delay: 400ms }
+}
+
+@keyframes award {
+  from { opacity: 0; transform: scale(2.5) rotate(-70deg) }
+}
+
 @media (max-width: 900px) {
   .page { padding-inline: 10px }
-  main { grid-template-columns: minmax(0, 1fr); grid-template-rows: none }
-  aside { grid-row: auto }
+  h1 { font-size: 1.5rem }
+  nav { flex: 1 0 100% }
+  nav button { flex: 1 }
+  main { grid-template: none / minmax(0, 1fr) }
+  aside { grid-area: auto }
+}
+
+/* On an upright phone, the picture stays in view while the controls scroll under it. */
+@media (max-width: 600px) and (orientation: portrait) {
+  :root { scroll-padding-top: 62vw }
+  canvas { position: sticky; top: 0; z-index: 2; box-shadow: 0 0 0 6px #161212 }
+  .options { flex: 1 0 100%; justify-content: space-between }
 }

@@ -20,15 +20,15 @@ view Page() {
       <Districts/>
     </header>
     <main>
-      <div class="stage" tabindex="-1">
-        <Cutaway/>
-        <div class="strip">
-          if game.job.running() is some(flush) {
-            <Gauges key={game.district_index} flush={flush}/>
-          } else {
-            <Report/>
-          }
-        </div>
+      <Cutaway/>
+
+      // The focus falls to this box when the button that had it goes.
+      <div class="strip" tabindex="-1">
+        if game.job.running() is some(flush) {
+          <Gauges key={game.district_index} flush={flush}/>
+        } else {
+          <Report/>
+        }
       </div>
       <aside>
         <hgroup>

@@ -18,3 +18,19 @@ test "the rules open and close" {
   tab.press("escape")
   expect not tab.is_visible("How a sewer ball works") and tab.is_focused("Rules")
 }
+
+test "on a phone nothing sticks out, and the picture is in view when the gate opens" {
+  tab = open_game()
+  tab.resize(360, 700)
+  tab.click("The Grand Collector")
+  tab.click("Open the gate")
+  (picture, skip) = (tab.bounding_box(css("canvas")), tab.bounding_box("Skip to the end"))
+  expect picture.y >= 0.0 and not picture.overlaps(skip)
+  tab.click("Skip to the end")
+  expect not tab.overflows_horizontally(css("html"))
+}
+
+test "random clicking breaks nothing" {
+  set_time_limit(120s)
+  open_game().run_random_steps(80)
+}

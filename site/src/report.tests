@@ -29,6 +29,7 @@ test "a good flush wins three stars, and leads on to the next district" {
   tab = open_game()
   flush(tab, 65)
   expect figures(tab) == ["334", "12", "65"] and tab.count(css(".tally .lit")) == 3
+  expect tab.texts(css(".spill")) == ["12 units in the wine cellar"]
   expect report(tab) == [
     "A splendid job!",
     "The Duchess reached the trap, with 8 barrels still behind it. It trapped 334 and spilled 12.",

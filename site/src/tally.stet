@@ -29,6 +29,9 @@ pub view Tally() {
         unit="barrels"
       />
     </ul>
+    for spill in game.district.sewer.spills(@silt) key spill.place {
+      <p class="spill bad">"{spill.units.with_noun("unit", "units")} in the {spill.place.title}"</p>
+    }
     <p class="census muted">
       "{@silt.settled.sum()} settled + {@silt.suspended.sum()} suspended + {@silt.trapped} trapped = {@silt.total}"
     </p>
