@@ -89,7 +89,11 @@ fn draw_wall(pen: Pen, course: Course) {
 
 // The far wall shows through the cut, in courses of dim bricks.
 fn draw_hollow(pen: Pen, course: Course) {
-  box(pen, hollow, course.end.x - 1.0, course.end.y - course.bore, 2.0, course.bore)
+  // These two strips hide the seams where tunnels meet.
+  for foot in [course.start, course.end - Point { x: 2.0 }] {
+    box(pen, hollow, foot.x, foot.y - course.bore, 2.0, course.bore)
+  }
+
   line(pen, hollow, course.bore, course.line(course.bore / 2.0))
   for row in 0..course.bore.to_int_clamped() / 6 {
     lift = 3.0 + 6.0 * F64(row)

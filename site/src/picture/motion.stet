@@ -38,8 +38,7 @@ fn ball_center(job: Job, plan: Plan) -> Point {
   junctions = job.district.sewer.junctions
   radius = F64(plan.ball.inches) / 2.0
   if job.stage() != :planning and job.flushes.last() is some(flush) {
-    // The ball rides a little off the floor, on its own jet.
-    if flush.ending != :came_out { return water.on_trail(flush, radius, radius + 2.0) }
+    if flush.ending != :came_out { return water.ball_center(flush) }
     end = junctions[flush.tunnel.to]
     floor = if end.site == :trap { F64(end.y) } else { room_at(end).bottom() }
     return Point { x: room_at(end).middle() + 14.0, y: floor - radius }

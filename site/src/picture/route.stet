@@ -27,7 +27,7 @@ pub fn draw_stops(pen: Pen, job: Job) {
   for flush in job.flushes {
     if flush.ending == :came_out { continue }
     radius = F64(flush.plan.ball.inches) / 2.0
-    center = water.on_trail(flush, radius, radius + 2.0)
+    center = water.ball_center(flush)
     ring = List.filled_by(33, step => {
       angle = tau * F64(step) / 32.0
       center + Point { x: angle.cos(), y: angle.sin() } * (radius - 2.0)

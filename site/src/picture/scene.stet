@@ -29,7 +29,7 @@ pub fn draw(pen: Pen, job: Job, plan: Plan, motion: Motion, part_tick: F64, lett
   globe.draw(pen, motion.ball, F64(plan.ball.inches) / 2.0, motion.spin)
   if running is some(flush) {
     mud.draw_suspended(pen, flush, motion.depths, part_tick)
-    if flush.ending != :came_out { water.draw_jet(pen, flush, motion.clock) }
+    if flush.ending != :came_out { water.draw_jet(pen, flush, motion.ball, motion.clock) }
   }
 
   for sign in signs.for_tunnels(sewer, job.silt()) + signs.for_rooms(job) {

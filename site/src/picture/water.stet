@@ -9,7 +9,7 @@ import ./pen { Pen, line, polygon, speckle }
 const cups_to_fill = 3200.0
 
 // The point `back` inches behind the front of the ball, on the way that it came.
-pub fn on_trail(flush: Flush, back: F64, lift: F64) -> Point {
+fn on_trail(flush: Flush, back: F64, lift: F64) -> Point {
   var tunnel = flush.tunnel
   var along = F64(flush.along) / F64(steps_per_cell) - back / F64(cell_inches)
   for earlier in reverse flush.passed {
@@ -19,6 +19,12 @@ pub fn on_trail(flush: Flush, back: F64, lift: F64) -> Point {
   }
 
   Course(flush.sewer, tunnel).at(along, lift)
+}
+
+// The ball rides a little off the floor, on its own jet.
+pub fn ball_center(flush: Flush) -> Point {
+  radius = F64(flush.plan.ball.inches) / 2.0
+  on_trail(flush, radius, radius + 2.0)
 }
 
 pub fn draw_behind(pen: Pen, flush: Flush, clock: F64) {
@@ -67,13 +73,18 @@ fn draw_fall(pen: Pen, foot: Point, clock: F64) {
 }
 
 // Streaks fan out from under the ball and up the bank, further the stronger the jet is.
-pub fn draw_jet(pen: Pen, flush: Flush, clock: F64) {
+pub fn draw_jet(pen: Pen, flush: Flush, ball: Point, clock: F64) {
   inches = F64(flush.plan.ball.inches)
   strength = strength_of(flush)
 
-  for size in [0.6, 0.8, 1.0] {
-    edge = List.filled_by(9, step => spray(flush, size * F64(step) / 8.0, inches * 0.5 * strength))
-    polygon(pen, "rgb(80 190 225 / {0.3 * strength})", edge + [spray(flush, size * 1.1, 0.0)])
+  // The drawn ball trails the rules' by a moment, and its jet has to stay under it.
+  lag = ball - ball_center(flush)
+  pen.save()
+  pen.translate(lag.x, lag.y)
+  pen.line_cap = :round
+  for rise in [0.05, 0.2, 0.35, 0.5] {
+    plume = List.filled_by(9, step => spray(flush, F64(step) / 8.0, inches * rise))
+    line(pen, "rgb(70 185 225 / {0.5 * min(strength, 1.0)})", 4.5, plume)
   }
 
   for index in 0..min(flush.jet * 2 / 3, 60) {
@@ -82,6 +93,8 @@ pub fn draw_jet(pen: Pen, flush: Flush, clock: F64) {
     streak = [age, age + 0.06, age + 0.12].map(part => spray(flush, part, rise))
     line(pen, "rgb(215 246 255 / {1.0 - age * age})", 1.3, streak)
   }
+
+  pen.restore()
 }
 
 fn strength_of(flush: Flush) -> F64 { min(F64(flush.jet) / 80.0, 1.3) }
