@@ -49,6 +49,9 @@ test "any plans can be played out, and leave all the silt settled or trapped" (
   moves: List<(Ball, Int, Barrels)>,
 ) {
   district = districts[choice % districts.size]
-  silt = copy played(district, moves).silt()
-  expect silt.settled.sum() + silt.trapped == district.silt.settled.sum()
+  job = played(district, moves)
+  expect job.silt().settled.sum() + job.silt().trapped == district.silt.settled.sum()
+
+  // Nothing that has been spilled ever comes back into the sewer.
+  expect every index in 0..job.flushes.size { job.haul(index).spilled >= 0 }
 }

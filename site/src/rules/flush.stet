@@ -79,6 +79,8 @@ pub fn Flush.push(self) -> Int { @behind * @plan.ball.inches / 1000 }
 // How hard the bank, and the ball's own weight, hold it back. A bank packs down while the ball
 // rests against it, which is why a stall ends in a surge.
 pub fn Flush.hold(self) -> Int {
+  claim result > @bank()
+
   @plan.ball.inches / 4 + @bank() * (if @speed == 0 { 5 } else { 3 }) / 2
 }
 
@@ -92,9 +94,13 @@ pub fn Flush.tick(edit self) {
   spec is_pushed = is_free and old (@push() > @hold())
   claim is_pushed == (@along != old @along or @passed.size != old @passed.size)
 
+  // Whatever the forces' sums are, a ball with no water behind it never moves.
+  claim old @behind > 0 or (@along == old @along and @tunnel == old @tunnel)
+
   // It picks each new tunnel by the fork rule, and wedges only if it fits none.
   claim @tunnel == old @tunnel or @sewer.is_way_on(@tunnel, old @tunnel.to, @plan.ball, old @silt)
   claim if @ending == :wedged and is_free { @sewer.bars(@tunnel.to, @plan.ball) }
+  claim if @ending == :came_out and is_free { @sewer.junctions[@tunnel.to].site != :joint }
 
   // Every tick uses water, and once that's gone nothing is left hanging in it.
   claim old @is_over() or @water() < old @water()
@@ -112,6 +118,7 @@ pub fn Flush.tick(edit self) {
 pub fn Flush.finish(edit self) {
   claim terminates
   claim @is_over()
+  claim old @is_over() or (@silt.suspended.sum() == 0 and @ending is not none)
   claim @silt.total == old @silt.total and @silt.trapped >= old @silt.trapped
 
   while not @is_over() { @tick() }

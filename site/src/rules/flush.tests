@@ -48,6 +48,18 @@ test "a ball can't start where it doesn't fit" {
   expect Flush.start(sewer, silt, Plan { ball: :duchess, entrance: 1, barrels: 50 }) is none
 }
 
+// The Duchess weighs 14, and a packed bank of 12 adds 30. The first tick lets 140 cups in.
+test "the ball waits until the push is greater than the hold" {
+  var flush = started(forked(:wide, :narrow, depth: 12), :duchess, 50)
+  expect (flush.push(), flush.hold()) == (0, 44)
+  flush.tick()
+  expect (flush.jet, flush.behind, flush.push()) == (18, 122, 6)
+  while flush.push() <= flush.hold() { flush.tick() }
+  expect flush.along == 0
+  flush.tick()
+  expect flush.along > 0 and flush.hold() == 14 + flush.bank() * 3 / 2
+}
+
 test "a growing bank stalls the ball, which then surges" {
   var flush = started(forked(:wide, :narrow, depth: 12), :duchess, 50), speeds = List<Int>()
   while flush.ending is none {

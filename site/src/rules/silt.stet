@@ -34,6 +34,9 @@ pub fn Silt.at(self, spot: Spot) -> Int {
 // Moves `most` units, or all that there are if that's fewer. Nothing ever leaves the trap.
 pub fn Silt.move(edit self, from: Spot, to: Spot, most: Int) {
   claim @total == old @total and @trapped >= old @trapped
+  claim if from != :trap and from != to {
+    @at(to) - old @at(to) == old min(max(most, 0), @at(from))
+  }
 
   units = most.clamp(0, @at(from))
   match from {
