@@ -12,10 +12,14 @@ const fullest = 0.72
 
 pub fn depths(job: Job) -> List<F64> {
   var inches = job.silt().settled.map(units => F64(units))
-  rolling = job.flushes.last_where(flush => flush.ending is none)
-  if rolling is some(flush) { heap_bank(edit inches, flush) }
+  var ball_tunnel: Tunnel? = none
+  if job.running() is some(flush) and flush.ending is none {
+    heap_bank(edit inches, flush)
+    ball_tunnel = flush.tunnel
+  }
+
   for tunnel in job.district.sewer.tunnels {
-    if rolling?.tunnel != tunnel { slump(edit inches, cells_of(tunnel), tunnel) }
+    if ball_tunnel != tunnel { slump(edit inches, cells_of(tunnel), tunnel) }
   }
 
   inches
