@@ -1,5 +1,7 @@
 import test_tabs { becomes_true, css, wait }
-import ./helpers { color_at, flush, is_ball, is_silt, is_water, open_game }
+import ./picture/layout { Course, Point }
+import ./rules/districts { districts }
+import ./helpers { color_at, colors_now, flush, is_ball, is_silt, is_water, open_game }
 
 with test_tabs
 
@@ -69,4 +71,39 @@ test "the camera starts still for someone who wants less motion" {
   tab.set_reduced_motion(true)
   tab.reload()
   expect not tab.is_checked("Follow the ball")
+}
+
+test "the cistern empties as the flush runs, and specks wash down the drain" {
+  tab = open_game()
+  drain = Course(districts[0].sewer, districts[0].sewer.tunnels[2])
+  over_bed = List.filled_by(20, step => drain.at(5.0 + F64(step) / 2.0, 14.0))
+  tab.click("Follow the ball")
+  tab.type("Water", "80")
+  expect colors_now(tab, over_bed).all(color => color.r <= color.b)
+  tab.click("Open the gate")
+  expect is_water(color_at(tab, 80.0, 100.0))
+  expect becomes_true(5s, () => colors_now(tab, over_bed).any(color => color.r > color.b + 10))
+  wait(2s)
+  expect not is_water(color_at(tab, 80.0, 100.0)) and is_water(color_at(tab, 80.0, 145.0))
+}
+
+// Ten barrels take the Duchess seven cells, which puts the top of her ring near x = 273 and y
+// = 258.
+test "a ring marks where a ball was stranded" {
+  tab = open_game()
+  patch = List.filled_by(60, step => Point { x: 266.0 + F64(step % 10), y: 255.0 + F64(step / 10) })
+  expect not colors_now(tab, patch).any(color => color.r > 130)
+  flush(tab, 10)
+  wait(500ms)
+  expect colors_now(tab, patch).any(color => color.r > 130)
+}
+
+test "the ball is drawn on its way along the tunnel" {
+  tab = open_game()
+  tab.click("Follow the ball")
+  tab.click("Open the gate")
+  wait(3s)
+  main = Course(districts[0].sewer, districts[0].sewer.tunnels[0])
+  colors = colors_now(tab, List.filled_by(40, step => main.at(F64(step) / 2.0 - 2.0, 42.0)))
+  expect not colors[..16].any(is_ball) and colors[16..].any(is_ball)
 }

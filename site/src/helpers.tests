@@ -1,6 +1,6 @@
 // Steps that the page's tests share.
 import test_tabs { BrowserTab, TestColor, css, open_blank_tab, wait }
-import ./picture/layout
+import ./picture/layout { Point }
 
 // Opens the page at a low frame rate, since a test has to paint every frame that it waits through.
 pub fn open_game() -> BrowserTab {
@@ -22,7 +22,12 @@ pub fn press_picture(tab: BrowserTab, x: F64, y: F64) {
 // Waits for the picture to come to rest, and then reads it at a point that's given in inches.
 pub fn color_at(tab: BrowserTab, x: F64, y: F64) -> TestColor {
   wait(500ms)
-  tab.color_at(css("canvas"), x * scale(tab), y * scale(tab))
+  colors_now(tab, [Point { x, y }])[0]
+}
+
+pub fn colors_now(tab: BrowserTab, points: [Point]) -> List<TestColor> {
+  pixels = points.map(point => point * scale(tab))
+  pixels.map(pixel => tab.color_at(css("canvas"), pixel.x, pixel.y))
 }
 
 pub fn is_silt(color: TestColor) -> Bool { (color.r, color.g, color.b) == (0xa8, 0x78, 0x38) }

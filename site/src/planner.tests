@@ -1,5 +1,5 @@
 import test_tabs { css }
-import ./helpers { color_at, is_water, open_game, press_picture }
+import ./helpers { color_at, is_ball, is_water, open_game, press_picture }
 
 with test_tabs
 
@@ -34,4 +34,22 @@ test "the cistern fills to the water that's stored" {
   tab.type("Water", "75")
   expect tab.texts(css("output")) == ["75 barrels"]
   expect is_water(color_at(tab, 80.0, 91.0)) and not is_water(color_at(tab, 80.0, 80.0))
+}
+
+test "the drawn route ends in an arrow at the trap, or in a cross at the cellar" {
+  tab = open_game()
+  expect color_at(tab, 1045.0, 428.0).g == 0xf0 and color_at(tab, 802.0, 570.0).r != 0xff
+  tab.click("Terrier, 32 inches")
+  expect color_at(tab, 1045.0, 440.0).g != 0xf0 and color_at(tab, 802.0, 570.0).r == 0xff
+}
+
+test "the ball waits at the chosen entrance, which can't be changed during a flush" {
+  tab = open_game()
+  tab.click("Follow the ball")
+  tab.click("Tanners' Loop")
+  tab.click("Gate B")
+  expect is_ball(color_at(tab, 622.0, 302.0)) and not is_ball(color_at(tab, 112.0, 242.0))
+  tab.click("Open the gate")
+  press_picture(tab, 74.0, 100.0)
+  expect tab.is_checked("Gate B")
 }

@@ -6,7 +6,7 @@ with test_tabs
 fn figures(tab: BrowserTab) -> List<Text> { tab.texts(css(".tally strong")) }
 fn report(tab: BrowserTab) -> List<Text> { tab.texts(css(".account > *")) }
 
-// The tunnels have 19, 26 and 17 cells, at depths of 7, 7 and 2, and the drifts add 40 and 54.
+// The tunnels have 18, 26 and 17 cells, at depths of 7, 7 and 2, and the drifts add 40 and 54.
 test "the contract starts with all the silt settled" {
   tab = open_game()
   expect tab.texts(css(".tally li > span:nth-child(2)"))
@@ -93,4 +93,24 @@ test "a ball that's too big can't be sent in" {
   expect tab.is_disabled("Open the gate")
   tab.click("Gate C")
   expect tab.is_enabled("Open the gate")
+}
+
+test "starting over brings back the first plan" {
+  tab = open_game()
+  for barrels in [10, 15] { flush(tab, barrels) }
+  tab.click("Start over")
+  expect tab.value("Water") == "10"
+}
+
+test "a limit that's met exactly keeps its star" {
+  tab = open_game()
+  flush(tab, 70)
+  expect tab.count(css(".tally .lit")) == 3 and tab.count(css(".tally .broken")) == 0
+}
+
+// The ball stops in the last of 44 cells, and 43 cells of 20 inches make 71 feet.
+test "a stranded ball's distance counts every tunnel that it went through" {
+  tab = open_game()
+  flush(tab, 60)
+  expect report(tab)[1].starts_with("The Duchess ran out of water after 71 feet.")
 }
