@@ -102,8 +102,9 @@ pub fn Flush.tick(edit self) {
   claim if @ending == :wedged and is_free { @sewer.bars(@tunnel.to, @plan.ball) }
   claim if @ending == :came_out and is_free { @sewer.junctions[@tunnel.to].site != :joint }
 
-  // Every tick uses water, and once that's gone nothing is left hanging in it.
+  // Every tick uses water. Only once that's gone is a ball stranded, and then all the silt sinks.
   claim old @is_over() or @water() < old @water()
+  claim if @ending == :stranded and is_free { @is_over() }
   claim if @is_over() and not old @is_over() { @silt.suspended.sum() == 0 and @ending is not none }
 
   if @is_over() { return }
