@@ -137,7 +137,7 @@ aside section, .planner, .strip {
 }
 
 .bar { overflow: hidden; height: 10px; border-radius: 5px; background: #0f0c0c }
-.bar > div { height: 100%; background: var(--silt); transition: width 100ms linear }
+.bar > div { height: 100%; background: var(--silt); transition: width 250ms linear }
 .bar.push > div { background: var(--water) }
 
 .report { display: flex; flex-wrap: wrap; align-items: center; gap: 8px 16px }

@@ -6,23 +6,30 @@ import ./words
 // The force at which a gauge is full.
 const full_scale = 320
 
+// The word and the forces are read at the same moment, so that they always agree.
+data Reading { motion: Text, push: Int, hold: Int }
+
+fn reading_of(flush: Flush) -> Reading {
+  Reading { motion: words.motion(flush), push: flush.push(), hold: flush.hold() }
+}
+
 pub view Gauges(flush: Flush) {
-  // The ball's speed changes faster than anyone can read, so this only looks now and then.
-  var motion: Text = words.motion(flush)
+  // The forces change faster than anyone can read, so this only looks now and then.
+  var reading = reading_of(flush)
   task watch {
     loop {
-      await sleep(300ms)
-      if game.job.running() is some(latest) { @motion = words.motion(latest) }
+      await sleep(250ms)
+      if game.job.running() is some(latest) { @reading = reading_of(latest) }
     }
   }
 
   <div class="gauges">
     // This comes first, so that a late click on it can't land on the report's buttons.
     <button autofocus on.click={game.skip()}>"Skip to the end"</button>
-    <strong class="motion">{@motion}</strong>
+    <strong class="motion">{@reading.motion}</strong>
     <div class="forces">
-      <Force name="Water pushes" force={flush.push()} kind="push"/>
-      <Force name="Bank holds" force={flush.hold()} kind="hold"/>
+      <Force name="Water pushes" force={@reading.push} kind="push"/>
+      <Force name="Bank holds" force={@reading.hold} kind="hold"/>
     </div>
   </div>
 }

@@ -28,7 +28,7 @@ pub fn forecast(job: Job, plan: Plan) -> Forecast {
 pub fn motion(flush: Flush) -> Str {
   if flush.ending == :wedged { return "Wedged" }
   if flush.ending is not none { return "Draining" }
-  match flush.speed {
+  match max(flush.push() - flush.hold(), 0) {
     0 if flush.along == 0 and flush.passed.is_empty() => "Filling"
     0 => "Stalled"
     1..=29 => "Creeping"
