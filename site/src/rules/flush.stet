@@ -4,6 +4,8 @@ import ./current
 import ./sewer { Sewer, Tunnel }
 import ./silt { Silt, Spot }
 
+part proofs/flush
+
 pub const least_barrels = 10
 pub const most_barrels = 100
 pub const cups_per_barrel = 500
@@ -48,6 +50,9 @@ pub type Flush {
   claim @plan.ball.fits(@tunnel.bore)
   claim @dammed >= 0 and @behind >= 0
 
+  // There's never more water than the player stored.
+  claim @dammed + @behind <= @plan.barrels * cups_per_barrel
+
 // This is none if the ball fits no tunnel at the entrance.
 pub fn Flush.start(take sewer: Sewer, take silt: Silt, plan: Plan) -> Flush? {
   claim (result is none) == sewer.bars(plan.entrance, plan.ball)
@@ -74,11 +79,18 @@ pub fn Flush.bank(self) -> Int { @silt.settled[@cell()] }
 pub fn Flush.load(self) -> Int { max(@bank() - @plan.ball.slack(@tunnel.bore) / 2, 0) }
 
 // How hard the water behind the ball pushes it.
-pub fn Flush.push(self) -> Int { @behind * @plan.ball.inches / 1000 }
+pub fn Flush.push(self) -> Int {
+  // It's a thousandth of the cups times the ball's width, rounded down.
+  claim 1000 * result <= @behind * @plan.ball.inches < 1000 * (result + 1)
+
+  @behind * @plan.ball.inches / 1000
+}
 
 // How hard the bank, and the ball's own weight, hold it back. A bank packs down while the ball
 // rests against it, which is why a stall ends in a surge.
 pub fn Flush.hold(self) -> Int {
+  spec packing = if @speed == 0 { @bank() } else { 0 }
+  claim result == @plan.ball.inches / 4 + @bank() + @bank() / 2 + packing
   claim result > @bank()
 
   @plan.ball.inches / 4 + @bank() * (if @speed == 0 { 5 } else { 3 }) / 2
