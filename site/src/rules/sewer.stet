@@ -2,6 +2,8 @@
 import ./ball { Ball, Bore }
 import ./silt { Silt }
 
+part proofs/sewer
+
 // The length of a cell, in inches. One unit of silt covers a cell's bed an inch deep.
 pub const cell_inches = 20
 
@@ -21,6 +23,7 @@ pub data Junction { x: Int, y: Int, site: Site = :joint }
 
 // `from` and `to` are positions in the sewer's junctions, and `length` is in cells.
 pub data Tunnel { from: Int, to: Int, bore: Bore, steepness: Int, first_cell: Int, length: Int }
+  where steepness >= 1 and length >= 1
 
 pub fn Tunnel.end_cell(self) -> Int { @first_cell + @length }
 
@@ -28,9 +31,16 @@ pub fn Tunnel.end_cell(self) -> Int { @first_cell + @length }
 // Even a plugged one lets a trickle through.
 pub fn Tunnel.flow(self, silt: Silt) -> Int {
   claim result >= 1
+  claim every cell in @first_cell..@end_cell() { result <= @flow_over(silt.settled[cell]) }
+  claim any cell in @first_cell..@end_cell() { result == @flow_over(silt.settled[cell]) }
 
   deepest = silt.settled[@first_cell..@end_cell()].max() else 0
   max(@steepness * (@bore.inches - deepest) / 10, 1)
+}
+
+// What would get past a cell that has this much silt.
+pub spec fn Tunnel.flow_over(self, depth: Int) -> Int {
+  max(@steepness * (@bore.inches - depth) / 10, 1)
 }
 
 // The first cells belong to the junctions, one each, and hold what's spilled there. The tunnels'
@@ -43,8 +53,12 @@ pub fn Sewer.tunnels_from(self, junction: Int) -> List<Tunnel> {
 
 // The fork rule. Of two tunnels that flow equally, the ball takes the one that's listed first.
 pub spec fn Sewer.is_way_on(self, way: Tunnel, junction: Int, ball: Ball, silt: Silt) -> Bool {
-  @tunnels.has(way) and way.from == junction and ball.fits(way.bore) and every other in @tunnels {
-    if other.from == junction and ball.fits(other.bore) { other.flow(silt) <= way.flow(silt) }
+  way.from == junction and ball.fits(way.bore) and any at in 0..@tunnels.size {
+    @tunnels[at] == way and every other_at, other in @tunnels {
+      if other.from == junction and ball.fits(other.bore) {
+        other.flow(silt) < way.flow(silt) or (other.flow(silt) == way.flow(silt) and at <= other_at)
+      }
+    }
   }
 }
 
