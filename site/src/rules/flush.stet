@@ -1,7 +1,7 @@
 // One flush, from the opening of the gate until the last of the water has run away.
 import ./ball { Ball }
 import ./current
-import ./sewer { Sewer, Tunnel }
+import ./sewer { Sewer, Tunnel, end_of }
 import ./silt { Silt, Spot }
 
 part proofs/flush
@@ -48,32 +48,65 @@ pub type Flush {
 }
   // The ball is never in a tunnel that's too small for it.
   claim @plan.ball.fits(@tunnel.bore)
-  claim @dammed >= 0 and @behind >= 0
+
+  // It has come from its entrance by tunnels of this sewer that join end to end.
+  claim @sewer.tunnels.has(@tunnel) and @tunnel.from == end_of(@plan.entrance, @passed)
+  claim every at, tunnel in @passed { tunnel.from == end_of(@plan.entrance, @passed[..at]) }
+  claim @along >= 0 and 0 <= @speed <= top_speed
 
   // There's never more water than the player stored.
+  claim @dammed >= 0 and @behind >= 0
   claim @dammed + @behind <= @plan.barrels * cups_per_barrel
 
 // This is none if the ball fits no tunnel at the entrance.
 pub fn Flush.start(take sewer: Sewer, take silt: Silt, plan: Plan) -> Flush? {
   claim (result is none) == sewer.bars(plan.entrance, plan.ball)
-  claim if result is some(flush) {
-    flush.silt == silt and sewer.is_way_on(flush.tunnel, plan.entrance, plan.ball, silt)
-  }
+  claim if result is some(flush) { flush.is_at_gate(sewer, silt, plan) }
 
   tunnel = try sewer.way_on(plan.entrance, plan.ball, silt)
   Flush { sewer, plan, silt, tunnel, dammed: plan.barrels * cups_per_barrel }
 }
 
+// The ball rests at the top of the tunnel that the fork rule picks, with all the water dammed up.
+pub spec fn Flush.is_at_gate(self, sewer: Sewer, silt: Silt, plan: Plan) -> Bool {
+  @sewer == sewer
+    and @silt == silt
+    and @plan == plan
+    and sewer.is_way_on(@tunnel, plan.entrance, plan.ball, silt)
+    and @along == 0
+    and @speed == 0
+    and @passed.is_empty()
+    and @ending is none
+    and @ticks == 0
+    and @dammed == plan.barrels * cups_per_barrel
+    and @behind == 0
+}
+
 pub fn Flush.water(self) -> Int { @dammed + @behind }
 
-pub fn Flush.is_over(self) -> Bool { @water() == 0 }
+pub fn Flush.is_over(self) -> Bool {
+  claim result == (@dammed == 0 and @behind == 0)
+
+  @water() == 0
+}
 
 // The cell that's just in front of the ball.
 pub fn Flush.cell(self) -> Int {
+  claim @tunnel.first_cell <= result < @tunnel.end_cell()
+  claim if @along < @tunnel.length * steps_per_cell {
+    0 <= @along - (result - @tunnel.first_cell) * steps_per_cell < steps_per_cell
+  } else {
+    result == @tunnel.end_cell() - 1
+  }
+
   @tunnel.first_cell + min(@along / steps_per_cell, @tunnel.length - 1)
 }
 
-pub fn Flush.bank(self) -> Int { @silt.settled[@cell()] }
+pub fn Flush.bank(self) -> Int {
+  claim result == @silt.at(:bed(@cell()))
+
+  @silt.settled[@cell()]
+}
 
 // A snug ball pushes the whole bank along, and a loose one leaves a layer behind.
 pub fn Flush.load(self) -> Int { max(@bank() - @plan.ball.slack(@tunnel.bore) / 2, 0) }
@@ -109,14 +142,34 @@ pub fn Flush.tick(edit self) {
   // Whatever the forces' sums are, a ball with no water behind it never moves.
   claim old @behind > 0 or (@along == old @along and @tunnel == old @tunnel)
 
-  // It picks each new tunnel by the fork rule, and wedges only if it fits none.
-  claim @tunnel == old @tunnel or @sewer.is_way_on(@tunnel, old @tunnel.to, @plan.ball, old @silt)
-  claim if @ending == :wedged and is_free { @sewer.bars(@tunnel.to, @plan.ball) }
-  claim if @ending == :came_out and is_free { @sewer.junctions[@tunnel.to].site != :joint }
+  // It rolls forward, faster the more push it has to spare. It changes tunnel only at the end of
+  // one, and then by the fork rule.
+  spec stride = if is_pushed { old min(1 + @push() - @hold(), top_speed) } else { 0 }
+  spec is_at_end = is_pushed and old @along + stride >= old @tunnel.length * steps_per_cell
+  spec comes_out = is_at_end and old @sewer.junctions[@tunnel.to].site != :joint
+  spec wedges = is_at_end and not comes_out and old @sewer.bars(@tunnel.to, @plan.ball)
+  claim if is_at_end and not comes_out and not wedges {
+    @sewer.is_way_on(@tunnel, old @tunnel.to, @plan.ball, old @silt)
+      and @passed == old @passed + [old @tunnel]
+      and @along == 0
+  } else {
+    @tunnel == old @tunnel and @passed == old @passed and @along == old @along + stride
+  }
 
-  // Every tick uses water. Only once that's gone is a ball stranded, and then all the silt sinks.
-  claim old @is_over() or @water() < old @water()
-  claim if @ending == :stranded and is_free { @is_over() }
+  // The hold goes by the speed, so that has to be the ball's real one.
+  claim @is_over() or @speed == stride
+
+  // It wedges only if it fits no tunnel, and is stranded only once the water has gone.
+  claim if is_free {
+    (@ending == :came_out) == comes_out
+      and (@ending == :wedged) == wedges
+      and (@ending == :stranded) == (@is_over() and not comes_out and not wedges)
+  } else {
+    @ending == old @ending
+  }
+
+  // Every tick uses water, and when that's gone all the silt sinks and nothing more happens.
+  claim if old @is_over() { identical(self, old self) } else { @water() < old @water() }
   claim if @is_over() and not old @is_over() { @silt.suspended.sum() == 0 and @ending is not none }
 
   if @is_over() { return }

@@ -23,7 +23,7 @@ pub data Junction { x: Int, y: Int, site: Site = :joint }
 
 // `from` and `to` are positions in the sewer's junctions, and `length` is in cells.
 pub data Tunnel { from: Int, to: Int, bore: Bore, steepness: Int, first_cell: Int, length: Int }
-  where steepness >= 1 and length >= 1
+  where steepness >= 1 and length >= 1 and 0 <= first_cell <= Int.max_value() - length
 
 pub fn Tunnel.end_cell(self) -> Int { @first_cell + @length }
 
@@ -45,7 +45,26 @@ pub spec fn Tunnel.flow_over(self, depth: Int) -> Int {
 
 // The first cells belong to the junctions, one each, and hold what's spilled there. The tunnels'
 // cells come after those.
-pub data Sewer { junctions: List<Junction>, tunnels: List<Tunnel> }
+pub type Sewer { pub readonly junctions: List<Junction>, pub readonly tunnels: List<Tunnel> }
+  claim is_laid_out(@junctions, @tunnels)
+
+// Every tunnel leads to the right, none leads out of a room or the trap, and no two share a cell.
+pub spec fn is_laid_out(junctions: [Junction], tunnels: [Tunnel]) -> Bool {
+  every at, tunnel in tunnels {
+    0 <= tunnel.from < junctions.size
+      and 0 <= tunnel.to < junctions.size
+      and junctions[tunnel.from].x < junctions[tunnel.to].x
+      and junctions[tunnel.from].site == :joint
+      and tunnel.first_cell >= junctions.size
+      and every earlier in 0..at { tunnels[earlier].end_cell() <= tunnel.first_cell }
+  }
+}
+
+pub fn Sewer.new(take junctions: List<Junction>, take tunnels: List<Tunnel>) -> Sewer {
+  proved require is_laid_out(junctions, tunnels)
+
+  Sewer { junctions, tunnels }
+}
 
 pub fn Sewer.tunnels_from(self, junction: Int) -> List<Tunnel> {
   @tunnels.filter(tunnel => tunnel.from == junction)
@@ -76,14 +95,28 @@ pub fn Sewer.way_on(self, junction: Int, ball: Ball, silt: Silt) -> Tunnel? {
 
 // The tunnels that a ball would take from a junction, if the silt stayed as it lies.
 pub fn Sewer.likely_route(self, start: Int, ball: Ball, silt: Silt) -> List<Tunnel> {
+  claim terminates
+  claim every at, way in result { @is_way_on(way, end_of(start, result[..at]), ball, silt) }
+  claim @bars(end_of(start, result), ball)
+
   var route = List<Tunnel>(), junction = start
   while @way_on(junction, ball, silt) is some(way) {
+    invariant junction == end_of(start, route)
+    decreases if 0 <= junction < @junctions.size {
+      Int.max_value() - @junctions[junction].x
+    } else {
+      0
+    }
+
     route.push(way)
     junction = way.to
   }
 
   route
 }
+
+// The junction that a route from `start` leads to.
+pub spec fn end_of(start: Int, route: [Tunnel]) -> Int { route.last()?.to else start }
 
 pub data Spill { place: Place, units: Int }
 

@@ -12,8 +12,13 @@ const drift_reach = 3
 pub fn survey(take junctions: List<Junction>, reaches: [Reach]) -> (Sewer, Silt) {
   var tunnels = List<Tunnel>(), beds = List.filled(junctions.size, 0)
   for reach in reaches {
+    invariant sewer.is_laid_out(junctions, tunnels) and beds.size >= junctions.size
+    invariant every earlier in tunnels { earlier.end_cell() <= beds.size }
+
     tunnel = measure(reach, junctions[reach.from], junctions[reach.to], beds.size)
     for cell in 0..tunnel.length {
+      invariant beds.size == tunnel.first_cell + cell
+
       nearness = max(drift_reach - (cell - tunnel.length / 2).abs(), 0)
       beds.push(reach.depth + reach.drift * nearness / drift_reach)
     }
@@ -21,12 +26,13 @@ pub fn survey(take junctions: List<Junction>, reaches: [Reach]) -> (Sewer, Silt)
     tunnels.push(tunnel)
   }
 
-  (Sewer { junctions, tunnels }, Silt(beds))
+  (Sewer(junctions, tunnels), Silt(beds))
 }
 
 fn measure(reach: Reach, top: Junction, bottom: Junction, first_cell: Int) -> Tunnel {
   // Since every tunnel leads to the right, no ball can go round in a circle.
   require bottom.x - top.x >= cell_inches and bottom.y >= top.y
+  require top.site == :joint
 
   (run, drop) = (bottom.x - top.x, bottom.y - top.y)
   Tunnel {
