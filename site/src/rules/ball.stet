@@ -22,4 +22,9 @@ pub fn Ball.fits(self, bore: Bore) -> Bool {
 const snug_gap = 4
 
 // How much looser than snug the ball is. A loose ball wastes water, and rolls over some silt.
-pub fn Ball.slack(self, bore: Bore) -> Int { max(bore.inches - @inches - snug_gap, 0) }
+pub fn Ball.slack(self, bore: Bore) -> Int {
+  // The largest ball that fits a tunnel is snug in it, and each size smaller is a foot looser.
+  claim if @fits(bore) { result == 12 * (Int(bore) - Int(self)) }
+
+  max(bore.inches - @inches - snug_gap, 0)
+}

@@ -172,6 +172,38 @@ pub fn Flush.tick(edit self) {
   claim if old @is_over() { identical(self, old self) } else { @water() < old @water() }
   claim if @is_over() and not old @is_over() { @silt.suspended.sum() == 0 and @ending is not none }
 
+  // Silt is lifted or sunk where it is, or else moved to the next place downstream.
+  claim before Silt.move(_, from, to, _) {
+    from.cell() is some(cell) and (to.cell() == cell or (old @sewer).leads(cell, to))
+  }
+
+  // Settled silt stirs only where the ball is, so what's spilled in a room stays there.
+  claim @silt.settled.size == old @silt.settled.size
+  claim every cell in 0..@silt.settled.size {
+    if @silt.settled[cell] < (old @silt).settled[cell] { cell == old @cell() or cell == @cell() }
+  }
+
+  claim @silt.keeps_spills(old @silt, @sewer.junctions.size)
+
+  // Nothing arrives from far away. It was afloat just upstream, or it came with the ball.
+  claim if @silt.trapped > old @silt.trapped {
+    current.is_fed(@sewer, old @silt, :trap) or @sewer.leads(@cell(), :trap)
+  }
+
+  claim every cell in 0..@silt.settled.size {
+    if @silt.in_cell(cell) > (old @silt).in_cell(cell) {
+      current.is_fed(@sewer, old @silt, :bed(cell))
+        or cell == @cell()
+        or @sewer.leads(@cell(), :bed(cell))
+    }
+  }
+
+  // The ball takes its bank along. It leaves a layer of up to half its slack, and whatever sinks.
+  spec left = old @cell()
+  claim if (@cell() != left or comes_out) and not @is_over() {
+    @silt.settled[left] <= old (@plan.ball.slack(@tunnel.bore) / 2 + @silt.suspended[left])
+  }
+
   if @is_over() { return }
   if @ending is none { @roll() } else { @speed = 0 }
   @pour()

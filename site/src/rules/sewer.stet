@@ -1,6 +1,6 @@
 // A sewer is a set of tunnels that run downhill, from left to right, between junctions.
 import ./ball { Ball, Bore }
-import ./silt { Silt }
+import ./silt { Silt, Spot }
 
 part proofs/sewer
 
@@ -113,6 +113,22 @@ pub fn Sewer.likely_route(self, start: Int, ball: Ball, silt: Silt) -> List<Tunn
   }
 
   route
+}
+
+// Whether `to` is the very next place downstream of a cell. Nothing is downstream of a room.
+pub spec fn Sewer.leads(self, cell: Int, to: Spot) -> Bool {
+  any tunnel in @tunnels {
+    tunnel.first_cell <= cell < tunnel.end_cell()
+      and if cell + 1 < tunnel.end_cell() { to.cell() == cell + 1 } else { @drains(tunnel.to, to) }
+  }
+}
+
+// A junction drains into the trap if it has one, or else into the tunnels that leave it. Silt lands
+// on its floor only if there are none.
+pub spec fn Sewer.drains(self, junction: Int, to: Spot) -> Bool {
+  if @junctions[junction].site == :trap { return to == :trap }
+  if every branch in @tunnels { branch.from != junction } { return to == :bed(junction) }
+  any branch in @tunnels { branch.from == junction and to.cell() == branch.first_cell }
 }
 
 // The junction that a route from `start` leads to.
