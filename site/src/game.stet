@@ -27,8 +27,7 @@ pub live district = districts[@district_index]
 pub live job = @jobs[@district_index]
 pub live stage = @job.stage()
 
-pub live can_open_gate = @stage == :planning
-  and @district.sewer.way_on(@plan.entrance, @plan.ball, @job.silt()) is not none
+pub live can_open_gate = @job.can_open_gate(@plan)
 
 pub fn visit(index: Int) {
   if index == @district_index { return }

@@ -1,4 +1,4 @@
-import test_tabs { BrowserTab, css, wait }
+import test_tabs { BrowserTab, becomes_true, css, wait }
 import ./helpers { color_at, flush, is_silt, open_game }
 
 with test_tabs
@@ -113,4 +113,19 @@ test "a stranded ball's distance counts every tunnel that it went through" {
   tab = open_game()
   flush(tab, 60)
   expect report(tab)[1].starts_with("The Duchess ran out of water after 71 feet.")
+}
+
+test "watching to the end shows just what skipping does, and Undo brings back the screen before" {
+  tab = open_game()
+  flush(tab, 15)
+  tab.type("Water", "20")
+  before = tab.screen()
+  flush(tab, 20)
+  skipped = tab.screen()
+  expect skipped != before
+  tab.click("Undo")
+  expect tab.screen() == before
+  tab.click("Open the gate")
+  expect becomes_true(20s, () => tab.is_visible("Undo"))
+  expect tab.screen() == skipped
 }

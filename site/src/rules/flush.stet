@@ -213,13 +213,35 @@ pub fn Flush.tick(edit self) {
   if @is_over() { @run_dry() }
 }
 
+// The flush a tick later, for claims to compare with. It's never none, but a proof reads none as
+// "the tick didn't return".
+pub fn Flush.next(self) -> Flush? {
+  var later = self
+  later.tick()
+  later
+}
+
+// How the flush ends if it's watched, a tick at a time.
+pub spec fn Flush.outcome(self) -> Flush? {
+  decreases @dammed + @behind
+
+  if @is_over() { self } else { (try @next()).outcome() }
+}
+
 pub fn Flush.finish(edit self) {
   claim terminates
-  claim @is_over()
+  claim @is_over() and (old self).outcome() == self
+  claim @sewer == old @sewer and @plan == old @plan
+  claim @silt.keeps_spills(old @silt, @sewer.junctions.size)
   claim old @is_over() or (@silt.suspended.sum() == 0 and @ending is not none)
   claim @silt.total == old @silt.total and @silt.trapped >= old @silt.trapped
 
-  while not @is_over() { @tick() }
+  while not @is_over() {
+    invariant @outcome() == (old self).outcome()
+    invariant @silt.keeps_spills(old @silt, @sewer.junctions.size)
+
+    @tick()
+  }
 }
 
 fn Flush.roll(edit self) {

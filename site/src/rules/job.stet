@@ -3,6 +3,8 @@ import ./flush { Flush, Plan }
 import ./sewer { Sewer }
 import ./silt { Silt }
 
+part proofs/job
+
 // Trapping the quota wins a star, and keeping within each of the two limits wins another.
 pub data Contract { flushes: Int, quota: Int, spill_limit: Int, water_limit: Int }
 
@@ -23,10 +25,26 @@ pub type Job { pub readonly district: District, pub readonly flushes: List<Flush
   claim every flush in @flushes { flush.silt.total == @district.silt.total }
   claim @flushes.size <= max(@district.contract.flushes, 0)
 
-pub fn Job.new(take district: District) -> Job { Job { district, flushes: [] } }
+  // Each flush runs in the district's sewer from one of its gates, and ends before the next begins.
+  claim every at, flush in @flushes {
+    flush.sewer == @district.sewer
+      and @district.entrances.has(flush.plan.entrance)
+      and (flush.is_over() or at == @flushes.size - 1)
+  }
+  claim every flush in @flushes {
+    if flush.is_over() { flush.ending is not none and flush.silt.suspended.sum() == 0 }
+  }
+
+pub fn Job.new(take district: District) -> Job {
+  claim result.district == district and result.flushes.is_empty()
+
+  Job { district, flushes: [] }
+}
 
 pub fn Job.silt(self) -> read Silt {
   claim result.settled.sum() + result.suspended.sum() + result.trapped == @district.silt.total
+  claim result
+    == if @flushes.is_empty() { @district.silt } else { @flushes[@flushes.size - 1].silt }
 
   if @flushes.last() is some(flush) { flush.silt } else { @district.silt }
 }
@@ -36,6 +54,9 @@ pub fn Job.spilled(self) -> Int { @district.sewer.spilled(@silt()) }
 pub fn Job.barrels_used(self) -> Int { @flushes.sum(flush => flush.plan.barrels) }
 
 pub fn Job.running(self) -> read Flush? {
+  claim (result is none) == @flushes.all(flush => flush.is_over())
+  claim if result is some(flush) { @flushes.last() == flush }
+
   flush = try @flushes.last()
   if flush.is_over() { none } else { flush }
 }
@@ -61,32 +82,63 @@ pub fn Job.stars(self) -> Int {
   stars
 }
 
-// Does nothing unless a flush is due, and the ball fits a tunnel at one of the entrances.
-pub fn Job.open_gate(edit self, plan: Plan) {
-  claim @district == old @district and @silt() == old @silt()
+// A gate opens only when a flush is due, and for a ball that fits a tunnel there.
+pub fn Job.can_open_gate(self, plan: Plan) -> Bool {
+  spec is_due = @stage() == :planning and @district.entrances.has(plan.entrance)
+  claim result == (is_due and not @district.sewer.bars(plan.entrance, plan.ball))
 
-  if @stage() != :planning or not @district.entrances.has(plan.entrance) { return }
-  @flushes.push(Flush.start(@district.sewer, @silt(), plan) else return)
+  @stage() == :planning
+    and @district.entrances.has(plan.entrance)
+    and @district.sewer.way_on(plan.entrance, plan.ball, @silt()) is not none
 }
 
+pub fn Job.open_gate(edit self, plan: Plan) {
+  claim @district == old @district and @silt() == old @silt()
+  claim if old @can_open_gate(plan) {
+    @running() is some(flush)
+      and flush.is_at_gate(@district.sewer, old @silt(), plan)
+      and @flushes == old @flushes + [flush]
+  } else {
+    identical(self, old self)
+  }
+
+  if not @can_open_gate(plan) { return }
+  @flushes.push(Flush.start(@district.sewer, @silt(), plan) else panic("the ball doesn't fit"))
+}
+
+// Gives the running flush one tick, so all that's proved of `Flush.tick` holds of it.
 pub fn Job.tick(edit self) {
   claim @district == old @district
+  claim if old @running() is some(flush) {
+    flush.next() is some(later) and @flushes == old @earlier_flushes() + [later]
+  } else {
+    identical(self, old self)
+  }
 
   if @stage() == :flushing { @flushes[@flushes.size - 1].tick() }
 }
 
 pub fn Job.finish_flush(edit self) {
-  claim @district == old @district
+  claim terminates
+  claim @district == old @district and @stage() != :flushing
+  claim if old @running() is some(flush) {
+    flush.outcome() is some(ended) and @flushes == old @earlier_flushes() + [ended]
+  } else {
+    identical(self, old self)
+  }
 
   if @stage() == :flushing { @flushes[@flushes.size - 1].finish() }
 }
 
 // Takes back the latest flush, even if it's still running.
 pub fn Job.undo(edit self) {
-  claim @district == old @district
+  claim @district == old @district and @flushes == old @earlier_flushes()
 
   _ = @flushes.pop()
 }
+
+// All the flushes but the latest.
+pub spec fn Job.earlier_flushes(self) -> [Flush] { @flushes[..max(@flushes.size - 1, 0)] }
 
 // What one flush added to the trap, and to the places where nobody wants silt.
 pub data Haul { trapped: Int, spilled: Int }

@@ -69,3 +69,17 @@ test "the second flush starts from the first one's silt, and undo puts that back
   job.undo()
   expect job.silt() == first and job.stage() == :planning and job.barrels_used() == 70
 }
+
+test "skipping gives the job that watching does, and undo takes either back" (
+  ball: Ball,
+  barrels: Barrels,
+) {
+  ticks = each(0, 1, 40, 600)
+  var job = hired(quota: 999)
+  job.play(:bulldog, 30)
+  plan = Plan { ball, entrance: 0, barrels }
+  expect job.can_open_gate(plan)
+  expect undo_puts_everything_back(job, plan, ticks, ticks == 1)
+  job.open_gate(plan)
+  expect skipping_matches_watching(job, ticks)
+}
