@@ -55,3 +55,19 @@ test "any plans can be played out, and leave all the silt settled or trapped" (
   // Nothing that has been spilled ever comes back into the sewer.
   expect every index in 0..job.flushes.size { job.haul(index).spilled >= 0 }
 }
+
+test "every district has a job to do, and a ball for each of its gates" {
+  for district in districts {
+    job = Job(district)
+    expect job.stage() == :planning and job.spilled() == 0
+    expect district.contract.quota <= district.silt.total
+    for entrance in district.entrances {
+      expect job.can_open_gate(Plan { ball: :terrier, entrance, barrels: 10 })
+    }
+
+    // The browser saves stars by name, and the page lists spills by place.
+    expect districts.count(other => other.name == district.name) == 1
+    rooms = district.sewer.junctions.map(it => it.site).filter(site => site is :spill(_))
+    expect every room in rooms { rooms.count(other => other == room) == 1 }
+  }
+}

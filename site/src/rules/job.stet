@@ -35,8 +35,15 @@ pub type Job { pub readonly district: District, pub readonly flushes: List<Flush
     if flush.is_over() { flush.ending is not none and flush.silt.suspended.sum() == 0 }
   }
 
+  // No flush takes back what an earlier one trapped or spilled.
+  claim every at, flush in @flushes {
+    earlier = if at == 0 { @district.silt } else { @flushes[at - 1].silt }
+    flush.silt.trapped >= earlier.trapped
+      and flush.silt.keeps_spills(earlier, @district.sewer.junctions.size)
+  }
+
 pub fn Job.new(take district: District) -> Job {
-  claim result.district == district and result.flushes.is_empty()
+  claim result.district == district and result.flushes.is_empty() and result.barrels_used() == 0
 
   Job { district, flushes: [] }
 }
@@ -49,7 +56,11 @@ pub fn Job.silt(self) -> read Silt {
   if @flushes.last() is some(flush) { flush.silt } else { @district.silt }
 }
 
-pub fn Job.spilled(self) -> Int { @district.sewer.spilled(@silt()) }
+pub fn Job.spilled(self) -> Int {
+  claim result == @district.sewer.in_rooms(@silt())
+
+  @district.sewer.spilled(@silt())
+}
 
 pub fn Job.barrels_used(self) -> Int { @flushes.sum(flush => flush.plan.barrels) }
 
@@ -62,6 +73,14 @@ pub fn Job.running(self) -> read Flush? {
 }
 
 pub fn Job.stage(self) -> Stage {
+  // Once the water has run away, meeting the quota wins, even with the last flush.
+  spec is_still = every flush in @flushes { flush.is_over() }
+  spec is_met = @silt().trapped >= @district.contract.quota
+  spec has_flush_left = @flushes.size < @district.contract.flushes
+  claim (result == :flushing) == not is_still
+  claim (result == :won) == (is_still and is_met)
+  claim (result == :lost) == (is_still and not is_met and not has_flush_left)
+
   if @running() is not none { return :flushing }
   if @silt().trapped >= @district.contract.quota { return :won }
   if @flushes.size >= @district.contract.flushes { :lost } else { :planning }
@@ -71,9 +90,13 @@ pub fn Job.stars(self) -> Int {
   spec terms = @district.contract
   claim (result > 0) == (@stage() == :won)
   claim result == 0 or @silt().trapped >= terms.quota
+  spec is_clean = @spilled() <= terms.spill_limit
+  spec is_thrifty = @barrels_used() <= terms.water_limit
   claim if @stage() == :won {
-    (result == 3) == (@spilled() <= terms.spill_limit and @barrels_used() <= terms.water_limit)
+    (result == 3) == (is_clean and is_thrifty) and (result == 2) == (is_clean != is_thrifty)
   }
+
+  claim 0 <= result <= 3
 
   if @stage() != :won { return 0 }
   var stars = 1
@@ -102,13 +125,16 @@ pub fn Job.open_gate(edit self, plan: Plan) {
     identical(self, old self)
   }
 
+  // All the water that's stored counts as used, from the moment that the gate opens.
+  claim if old @can_open_gate(plan) { @barrels_used() == old @barrels_used() + plan.barrels }
+
   if not @can_open_gate(plan) { return }
   @flushes.push(Flush.start(@district.sewer, @silt(), plan) else panic("the ball doesn't fit"))
 }
 
 // Gives the running flush one tick, so all that's proved of `Flush.tick` holds of it.
 pub fn Job.tick(edit self) {
-  claim @district == old @district
+  claim @district == old @district and @barrels_used() == old @barrels_used()
   claim if old @running() is some(flush) {
     flush.next() is some(later) and @flushes == old @earlier_flushes() + [later]
   } else {
@@ -120,7 +146,8 @@ pub fn Job.tick(edit self) {
 
 pub fn Job.finish_flush(edit self) {
   claim terminates
-  claim @district == old @district and @stage() != :flushing
+  claim @district == old @district and @barrels_used() == old @barrels_used()
+  claim @stage() != :flushing
   claim if old @running() is some(flush) {
     flush.outcome() is some(ended) and @flushes == old @earlier_flushes() + [ended]
   } else {
@@ -144,6 +171,12 @@ pub spec fn Job.earlier_flushes(self) -> [Flush] { @flushes[..max(@flushes.size 
 pub data Haul { trapped: Int, spilled: Int }
 
 pub fn Job.haul(self, index: Int) -> Haul {
+  spec earlier = if index == 0 { @district.silt } else { @flushes[index - 1].silt }
+  spec later = @flushes[index].silt
+  claim earlier.trapped + result.trapped == later.trapped
+  claim @district.sewer.in_rooms(earlier) + result.spilled == @district.sewer.in_rooms(later)
+  claim result.trapped >= 0 and result.spilled >= 0
+
   before = if index == 0 { @district.silt } else { @flushes[index - 1].silt }
   after = @flushes[index].silt
   Haul {

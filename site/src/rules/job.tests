@@ -83,3 +83,16 @@ test "skipping gives the job that watching does, and undo takes either back" (
   job.open_gate(plan)
   expect skipping_matches_watching(job, ticks)
 }
+
+test "the quota can be met exactly, and by the last flush" {
+  var trial = hired(quota: 999)
+  trial.play(:terrier, 10)
+  trial.play(:duchess, 60)
+  for (short, stage) in [(0, Stage.won), (1, Stage.lost)] {
+    var job = hired(quota: trial.silt().trapped + short)
+    job.play(:terrier, 10)
+    expect job.stage() == :planning
+    job.play(:duchess, 60)
+    expect job.stage() == stage
+  }
+}

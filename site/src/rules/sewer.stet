@@ -136,8 +136,19 @@ pub spec fn end_of(start: Int, route: [Tunnel]) -> Int { route.last()?.to else s
 
 pub data Spill { place: Place, units: Int }
 
+// All the silt that lies in the places where nobody wants it.
+pub spec fn Sewer.in_rooms(self, silt: Silt) -> Int {
+  range_list(0, @junctions.size).sum(cell => @in_room(cell, silt))
+}
+
+pub spec fn Sewer.in_room(self, cell: Int, silt: Silt) -> Int {
+  if @junctions.get(cell)?.site is some(:spill(_)) { silt.settled.get(cell) else 0 } else { 0 }
+}
+
 // What has settled in each of the places where nobody wants it, leaving out the clean ones.
 pub fn Sewer.spills(self, silt: Silt) -> List<Spill> {
+  claim result.sum(spill => spill.units) == @in_rooms(silt)
+
   var spills = List<Spill>()
   for cell, junction in @junctions {
     if junction.site is :spill(place) and silt.settled[cell] > 0 {
@@ -148,4 +159,8 @@ pub fn Sewer.spills(self, silt: Silt) -> List<Spill> {
   spills
 }
 
-pub fn Sewer.spilled(self, silt: Silt) -> Int { @spills(silt).sum(spill => spill.units) }
+pub fn Sewer.spilled(self, silt: Silt) -> Int {
+  claim result == @in_rooms(silt)
+
+  @spills(silt).sum(spill => spill.units)
+}
