@@ -8,13 +8,25 @@ type StarCount = Int where 0 <= it <= 3
 data Progress { best: Map<Text, StarCount> = Map() }
 Progress is Json
 
+fn Progress.stars(self, district: Str) -> Int { @best.get(district) else 0 }
+
+// A worse try never costs a star, in this district or any other.
+fn Progress.record(edit self, district: Str, stars: StarCount) {
+  claim @best.get(district) == max(stars, old @stars(district))
+  claim every other: Text {
+    other == district or @best.get(other) == (old @best).get(other)
+  }
+
+  @best[district] = max(stars, @stars(district))
+}
+
 live progress = storage.slot("sewer-ball-progress", Progress {})
 
-pub fn best_stars(district: Str) -> Int { @progress.value.best.get(district) else 0 }
+pub fn best_stars(district: Str) -> Int { @progress.value.stars(district) }
 
 pub fn record_stars(district: Str, stars: Int) {
   if stars <= best_stars(district) { return }
-  @progress.change(it => it.best[district] = max(stars, it.best.get(district) else 0))
+  @progress.change(it => it.record(district, stars))
 }
 
 // Someone who has asked their device for less motion starts with the camera still.

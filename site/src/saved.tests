@@ -36,3 +36,16 @@ test "damaged progress counts as none" {
   tab.reload()
   expect stars_in_nav(tab) == [0, 0, 0, 0, 0, 0] and tab.texts(css("h2")) == ["Mudlark Lane"]
 }
+
+test "a win in one district leaves another's stars alone, even from a second tab" {
+  (first, second) = (open_game(), open_game())
+  second.click("Pudding Row")
+  flush(first, 75)
+  flush(second, 25)
+  second.click("Bulldog, 44 inches")
+  second.click("Gate B")
+  flush(second, 40)
+  first.reload()
+  expect stars_in_nav(first) == [2, 3, 0, 0, 0, 0] and stars_in_nav(second) == [2, 3, 0, 0, 0, 0]
+  expect first.texts(css("h2")) == ["Tanners' Loop"]
+}
