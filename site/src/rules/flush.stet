@@ -184,6 +184,9 @@ pub fn Flush.tick(edit self) {
   }
 
   claim @silt.keeps_spills(old @silt, @sewer.junctions.size)
+  claim if old @ending == :came_out {
+    every cell in 0..@silt.settled.size { @silt.settled[cell] >= (old @silt).settled[cell] }
+  }
 
   // Nothing arrives from far away. It was afloat just upstream, or it came with the ball.
   claim if @silt.trapped > old @silt.trapped {

@@ -43,6 +43,24 @@ test "a ball wedges where it fits no tunnel, but its jet still carries silt on" 
   expect flush.ending == :wedged and flush.tunnel.to == 1 and flush.silt.trapped > 0
 }
 
+test "the jet goes on wearing down the bank of a wedged ball" {
+  var flush = started(forked(:medium, :narrow, depth: 8), :duchess, 60)
+  while flush.ending is none { flush.tick() }
+  bank = flush.bank()
+  for _ in 0..10 { flush.tick() }
+  expect flush.ending == :wedged and flush.speed == 0 and flush.bank() < bank
+}
+
+test "once the ball is out, the dam empties five times as fast, and then the jet stops" {
+  var flush = started(forked(:wide, :narrow), :duchess, 60)
+  while flush.ending is none { flush.tick() }
+  (dammed, water) = (flush.dammed, flush.water())
+  flush.tick()
+  expect dammed - flush.dammed == 5 * (40 + dammed / 250) and water - flush.water() == 5 * flush.jet
+  flush.finish()
+  expect flush.jet == 0 and flush.speed == 0
+}
+
 test "a ball can't start where it doesn't fit" {
   (sewer, silt) = forked(:medium, :narrow)
   expect Flush.start(sewer, silt, Plan { ball: :duchess, entrance: 1, barrels: 50 }) is none

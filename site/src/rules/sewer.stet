@@ -148,6 +148,11 @@ pub spec fn Sewer.in_room(self, cell: Int, silt: Silt) -> Int {
 // What has settled in each of the places where nobody wants it, leaving out the clean ones.
 pub fn Sewer.spills(self, silt: Silt) -> List<Spill> {
   claim result.sum(spill => spill.units) == @in_rooms(silt)
+  claim every spill in result {
+    spill.units > 0 and any cell, junction in @junctions {
+      junction.site == :spill(spill.place) and silt.settled.get(cell) == spill.units
+    }
+  }
 
   var spills = List<Spill>()
   for cell, junction in @junctions {
