@@ -1,5 +1,5 @@
 import test_tabs { css }
-import ./helpers { color_at, is_ball, is_water, open_game, press_picture }
+import ./helpers { color_at, flush, is_ball, is_water, open_game, press_picture }
 
 with test_tabs
 
@@ -52,4 +52,14 @@ test "the ball waits at the chosen entrance, which can't be changed during a flu
   tab.click("Open the gate")
   press_picture(tab, 74.0, 100.0)
   expect tab.is_checked("Gate B")
+}
+
+test "the forecast and the drawn route go by the silt that the last flush left" {
+  tab = open_game()
+  tab.click("Sexton's Close")
+  expect tab.is_visible("As the silt lies, it heads for the crypt!")
+  expect color_at(tab, 1045.0, 398.0).g != 0xf0
+  flush(tab, 40)
+  expect tab.is_visible("As the silt lies, it heads for the trap.")
+  expect color_at(tab, 1045.0, 398.0).g == 0xf0
 }

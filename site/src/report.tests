@@ -129,3 +129,34 @@ test "watching to the end shows just what skipping does, and Undo brings back th
   expect becomes_true(20s, () => tab.is_visible("Undo"))
   expect tab.screen() == skipped
 }
+
+test "a quota that's met exactly lights its star, and no star is lit before the win" {
+  tab = open_game()
+  tab.click("Terrier, 32 inches")
+  expect tab.count(css(".tally .lit")) == 0
+  flush(tab, 50)
+  expect figures(tab)[1] != "0" and tab.count(css(".tally .lit")) == 0
+  spilled_before = figures(tab)[1].to_int() else panic("it isn't a number")
+  tab.click("Duchess, 56 inches")
+  flush(tab, 70)
+  expect figures(tab) == ["300", "53", "120"] and tab.count(css(".tally .goal .lit")) == 1
+  expect tab.count(css(".tally .lit")) == 1 and tab.count(css(".report .lit")) == 1
+
+  // The report is of the latest flush alone.
+  expect report(tab)[1].ends_with("It trapped 300 and spilled {53 - spilled_before}.")
+}
+
+test "the last district lists each room's spill, and its win leads nowhere" {
+  tab = open_game()
+  tab.click("The Grand Collector")
+  flush(tab, 35)
+  tab.click("Bulldog, 44 inches")
+  for (gate, barrels) in [("Gate C", 25), ("Gate A", 75), ("Gate C", 30)] {
+    tab.click(gate)
+    flush(tab, barrels)
+  }
+
+  expect figures(tab) == ["606", "60", "165"] and report(tab)[0] == "A splendid job!"
+  expect tab.texts(css(".spill")) == ["13 units in the bakery", "47 units in the wine cellar"]
+  expect not tab.is_visible("Next district")
+}

@@ -32,9 +32,7 @@ pub fn draw(pen: Pen, job: Job, plan: Plan, motion: Motion, part_tick: F64, lett
     if flush.ending != :came_out { water.draw_jet(pen, flush, motion.ball, motion.clock) }
   }
 
-  for sign in signs.for_tunnels(sewer, job.silt()) + signs.for_rooms(job) {
-    signs.draw(pen, sign, letter_size)
-  }
+  for sign in signs.for_tunnels(job) + signs.for_rooms(job) { signs.draw(pen, sign, letter_size) }
 }
 
 fn draw_gates(pen: Pen, job: Job, plan: Plan) {

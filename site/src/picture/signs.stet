@@ -1,14 +1,13 @@
 // The lettering on the cutaway: each tunnel's size, the flows at forks, and what each room holds.
 import browser
 import ../rules/job { Job }
-import ../rules/sewer { Sewer }
-import ../rules/silt { Silt }
 import ./layout { Course, Point, room_at }
 import ./pen { Pen }
 
 pub data Sign { words: Text, at: Point, color: Text }
 
-pub fn for_tunnels(sewer: Sewer, silt: Silt) -> List<Sign> {
+pub fn for_tunnels(job: Job) -> List<Sign> {
+  (sewer, silt) = (job.district.sewer, job.silt())
   sewer.tunnels.map(tunnel => {
     course = Course(sewer, tunnel)
     branches = sewer.tunnels_from(tunnel.from)
