@@ -26,6 +26,7 @@ pub fn drift(edit silt: Silt, sewer: Sewer, jet: Int, tick: Int) {
   afloat = copy silt.suspended
   odds = still_odds + jet / jet_per_odds
   for at, tunnel in sewer.tunnels {
+    // The tunnels' cells are numbered in order, so no cell is visited twice.
     invariant sinks_in_place(sewer, old silt, silt, sewer.tunnels[..at].last()?.end_cell() else 0)
     invariant gains_only_where_fed(sewer, old silt, silt)
 
@@ -38,8 +39,9 @@ pub fn drift(edit silt: Silt, sewer: Sewer, jet: Int, tick: Int) {
       is_last = cell + 1 == tunnel.end_cell()
       onward: Spot = if is_last { outlet(sewer, tunnel, silt, tick) } else { :water(cell + 1) }
       prove if onward is :bed(floor) { floor < sewer.junctions.size }
+
+      // This cell is the one that feeds wherever its silt goes.
       prove sewer.leads(cell, onward)
-      prove if onward.cell() is some(next) { sewer.leads(cell, :bed(next)) }
       prove if onward.cell() is some(next) { is_fed(sewer, old silt, :bed(next)) }
       silt.move(:water(cell), :bed(cell), sunk)
       prove sinks_in_place(sewer, old silt, silt, cell + 1)

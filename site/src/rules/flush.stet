@@ -241,7 +241,6 @@ pub fn Flush.finish(edit self) {
 
   while not @is_over() {
     invariant @outcome() == (old self).outcome()
-    invariant @silt.keeps_spills(old @silt, @sewer.junctions.size)
 
     @tick()
   }

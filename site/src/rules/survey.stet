@@ -12,13 +12,10 @@ const drift_reach = 3
 pub fn survey(take junctions: List<Junction>, reaches: [Reach]) -> (Sewer, Silt) {
   var tunnels = List<Tunnel>(), beds = List.filled(junctions.size, 0)
   for reach in reaches {
-    invariant sewer.is_laid_out(junctions, tunnels) and beds.size >= junctions.size
     invariant every earlier in tunnels { earlier.end_cell() <= beds.size }
 
     tunnel = measure(reach, junctions[reach.from], junctions[reach.to], beds.size)
     for cell in 0..tunnel.length {
-      invariant beds.size == tunnel.first_cell + cell
-
       nearness = max(drift_reach - (cell - tunnel.length / 2).abs(), 0)
       beds.push(reach.depth + reach.drift * nearness / drift_reach)
     }

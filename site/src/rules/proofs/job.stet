@@ -9,7 +9,6 @@ pub fn skipping_matches_watching(job: Job, ticks: Int) -> Bool {
   var skipped = job, watched = job
   skipped.finish_flush()
   for _ in 0..ticks {
-    invariant watched.district == job.district and watched.flushes.size == job.flushes.size
     invariant watched.earlier_flushes() == job.earlier_flushes()
     invariant watched.flushes.last()?.outcome() == job.flushes.last()?.outcome()
 

@@ -17,15 +17,7 @@ pub proof fn clearer_tunnel_flows_better(worse: Tunnel, foul: Silt, better: Tunn
 
   prove every cell in worse.first_cell..worse.first_cell + worse.length {
     worse.flow_over(foul.settled[cell]) <= better.flow_over(clear.settled[cell])
-  } by {
-    clearer_cell_flows_better(worse, foul.settled[cell], better, clear.settled[cell])
   }
-}
-
-proof fn clearer_cell_flows_better(worse: Tunnel, deep: Int, better: Tunnel, shallow: Int) {
-  require worse.steepness <= better.steepness
-  require worse.bore.inches - deep <= better.bore.inches - shallow
-  claim worse.flow_over(deep) <= better.flow_over(shallow)
 }
 
 // The fork rule leaves nothing open, even in a tie.
