@@ -23,16 +23,29 @@ pub fn drift(edit silt: Silt, sewer: Sewer, jet: Int, tick: Int) {
   // In a tunnel, silt sinks only where it was afloat.
   claim sinks_in_place(sewer, old silt, silt, silt.settled.size)
 
+  // Nothing hangs in the water. Whatever is afloat in a tunnel afterward has come from upstream.
+  claim every tunnel in sewer.tunnels {
+    has_moved_on(sewer, old silt, silt, tunnel.first_cell, tunnel.end_cell())
+  }
+
   afloat = copy silt.suspended
   odds = still_odds + jet / jet_per_odds
   for at, tunnel in sewer.tunnels {
     // The tunnels' cells are numbered in order, so no cell is visited twice.
     invariant sinks_in_place(sewer, old silt, silt, sewer.tunnels[..at].last()?.end_cell() else 0)
     invariant gains_only_where_fed(sewer, old silt, silt)
+    invariant every done in sewer.tunnels[..at] {
+      has_moved_on(sewer, old silt, silt, done.first_cell, done.end_cell())
+    }
 
     for cell in tunnel.first_cell..tunnel.end_cell() {
       invariant sinks_in_place(sewer, old silt, silt, cell)
       invariant gains_only_where_fed(sewer, old silt, silt)
+      invariant every done in sewer.tunnels[..at] {
+        has_moved_on(sewer, old silt, silt, done.first_cell, done.end_cell())
+      }
+
+      invariant has_moved_on(sewer, old silt, silt, tunnel.first_cell, cell)
 
       if afloat[cell] == 0 { continue }
       sunk = (afloat[cell] + scatter(tick + 7 * cell, odds)) / odds
@@ -58,6 +71,12 @@ pub spec fn is_fed(sewer: Sewer, silt: Silt, spot: Spot) -> Bool {
 pub spec fn gains_only_where_fed(sewer: Sewer, earlier: Silt, later: Silt) -> Bool {
   every cell in 0..min(earlier.settled.size, later.settled.size) {
     if later.in_cell(cell) > earlier.in_cell(cell) { is_fed(sewer, earlier, :bed(cell)) }
+  }
+}
+
+pub spec fn has_moved_on(sewer: Sewer, earlier: Silt, later: Silt, first: Int, end: Int) -> Bool {
+  every cell in first..end {
+    if later.suspended.get(cell) is some(units) and units > 0 { is_fed(sewer, earlier, :bed(cell)) }
   }
 }
 
