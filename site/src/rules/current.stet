@@ -47,6 +47,11 @@ pub fn drift(edit silt: Silt, sewer: Sewer, jet: Int, tick: Int) {
 
       invariant has_moved_on(sewer, old silt, silt, tunnel.first_cell, cell)
 
+      // A cell that began with nothing afloat has only what came from upstream.
+      prove if silt.suspended.get(cell) is some(units) and afloat.get(cell) == 0 {
+        units == 0 or is_fed(sewer, old silt, :bed(cell))
+      }
+
       if afloat[cell] == 0 { continue }
       sunk = (afloat[cell] + scatter(tick + 7 * cell, odds)) / odds
       is_last = cell + 1 == tunnel.end_cell()
@@ -59,6 +64,10 @@ pub fn drift(edit silt: Silt, sewer: Sewer, jet: Int, tick: Int) {
       silt.move(:water(cell), :bed(cell), sunk)
       prove sinks_in_place(sewer, old silt, silt, cell + 1)
       silt.move(:water(cell), onward, afloat[cell] - sunk)
+
+      // All that began in this cell has now sunk or left it.
+      prove silt.suspended[cell] == 0 or is_fed(sewer, old silt, :bed(cell))
+      prove has_moved_on(sewer, old silt, silt, tunnel.first_cell, cell)
     }
   }
 }
