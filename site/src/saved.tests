@@ -49,3 +49,16 @@ test "a win in one district leaves another's stars alone, even from a second tab
   expect stars_in_nav(first) == [2, 3, 0, 0, 0, 0] and stars_in_nav(second) == [2, 3, 0, 0, 0, 0]
   expect first.texts(css("h2")) == ["Tanners' Loop"]
 }
+
+test "stars that couldn't be saved are saved when they're won again" {
+  tab = open_game()
+  tab.set_storage_full(true)
+  flush(tab, 65)
+  expect tab.is_visible("Your changes couldn't be saved on this device.")
+  tab.set_storage_full(false)
+  tab.click("Undo")
+  flush(tab, 65)
+  tab.click("Undo")
+  tab.reload()
+  expect stars_in_nav(tab) == [3, 0, 0, 0, 0, 0]
+}
