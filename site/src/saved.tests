@@ -62,3 +62,21 @@ test "stars that couldn't be saved are saved when they're won again" {
   tab.reload()
   expect stars_in_nav(tab) == [3, 0, 0, 0, 0, 0]
 }
+
+// In Mudlark Lane, these many barrels win no stars, two and three.
+const tries = [(10, 0), (75, 2), (65, 3)]
+
+test "a win saves the best stars so far, whichever earlier saves failed" {
+  set_time_limit(120s)
+  (first, second) = (tries[each(0..3)], tries[each(1..3)])
+  was_full = each(false, true)
+  tab = open_game()
+  for ((barrels, _), is_full) in [(first, was_full), (second, false)] {
+    tab.set_storage_full(is_full)
+    flush(tab, barrels)
+    tab.click("Start over")
+  }
+
+  tab.reload()
+  expect stars_in_nav(tab) == [max(first.1, second.1), 0, 0, 0, 0, 0]
+}
