@@ -24,8 +24,9 @@ live progress = storage.slot("sewer-ball-progress", Progress {})
 
 pub fn best_stars(district: Str) -> Int { @progress.value.stars(district) }
 
+// Even a win that's no better is saved, since the save of the best one may have failed.
 pub fn record_stars(district: Str, stars: Int) {
-  if stars <= best_stars(district) { return }
+  if stars == 0 { return }
   @progress.change(it => it.record(district, stars))
 }
 
