@@ -8,13 +8,9 @@ import ./logbook { Logbook }
 import ./planner { Planner }
 import ./report { Report }
 import ./rules/districts { districts }
-import ./rules/job { Job }
 import ./saved
 import ./sound
 import ./tally { Stars, Tally }
-
-// Whatever the player does, the page only saves stars that the rules have awarded.
-claim before saved.record_stars(_, stars) { Job.stars returned stars }
 
 view Page() {
   <div class="page dark">

@@ -46,10 +46,8 @@ pub fn open_gate() { @jobs[@district_index].open_gate(@plan) }
 
 pub fn skip() {
   @jobs[@district_index].finish_flush()
-  save_stars()
+  saved.record_stars(@job)
 }
-
-fn save_stars() { saved.record_stars(@district.name, @job.stars()) }
 
 // The plan that's taken back is left in the planner, since the player will want to adjust it.
 pub fn undo() {
@@ -75,6 +73,6 @@ task run_flush {
       @part_tick -= 1.0
     }
 
-    save_stars()
+    saved.record_stars(@job)
   }
 }

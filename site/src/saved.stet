@@ -1,6 +1,7 @@
 // What the browser remembers between visits.
 import json { Json }
 import storage
+import ./rules/job { Job }
 
 type StarCount = Int where 0 <= it <= 3
 
@@ -10,14 +11,14 @@ Progress is Json
 
 fn Progress.stars(self, district: Str) -> Int { @best.get(district) else 0 }
 
-// A worse try never costs a star, in this district or any other.
-fn Progress.record(edit self, district: Str, stars: StarCount) {
-  claim @best.get(district) == max(stars, old @stars(district))
-  claim every other: Text {
-    other == district or @best.get(other) == (old @best).get(other)
-  }
+// Files the stars that the rules give a job under its own district. A worse try never costs a star,
+// there or anywhere else.
+fn Progress.record(edit self, job: Job) {
+  spec name = job.district.name
+  claim @best.get(name) == max(job.stars(), (old @best).get(name) else 0)
+  claim every other: Text { other == name or @best.get(other) == (old @best).get(other) }
 
-  @best[district] = max(stars, @stars(district))
+  @best[job.district.name] = max(job.stars(), @stars(job.district.name))
 }
 
 live progress = storage.slot("sewer-ball-progress", Progress {})
@@ -25,9 +26,8 @@ live progress = storage.slot("sewer-ball-progress", Progress {})
 pub fn best_stars(district: Str) -> Int { @progress.value.stars(district) }
 
 // Even a win that's no better is saved, since the save of the best one may have failed.
-pub fn record_stars(district: Str, stars: Int) {
-  if stars == 0 { return }
-  @progress.change(it => it.record(district, stars))
+pub fn record_stars(job: Job) {
+  if job.stage() == :won { @progress.change(it => it.record(job)) }
 }
 
 // Someone who has asked their device for less motion starts with the camera still.
