@@ -40,3 +40,13 @@ test "a flush doesn't race ahead to make up for the time that its tab was hidden
   wait(1s)
   expect tab.is_visible("Skip to the end") and tab.texts(css(".tally strong"))[0] == "0"
 }
+
+test "a job that's half done is still there after a reload, and can be undone" {
+  tab = open_game()
+  for barrels in [10, 15] { flush(tab, barrels) }
+  before = tab.screen()
+  tab.reload()
+  expect barrels_used(tab) == "25" and tab.screen() == before
+  tab.click("Undo")
+  expect barrels_used(tab) == "10" and tab.value("Water") == "15"
+}
