@@ -50,3 +50,47 @@ test "a job that's half done is still there after a reload, and can be undone" {
   tab.click("Undo")
   expect barrels_used(tab) == "10" and tab.value("Water") == "15"
 }
+
+type Move = flush_ten | flush_fifteen | undo | start_over | other_district | other_tab | reload
+type Moves = List<Move> where it.size <= 10
+
+fn logged_barrels(tab: BrowserTab) -> List<Int> {
+  tab.texts(css(".logbook tbody tr > :nth-child(5)")).filter_map(text => text.to_int())
+}
+
+// The model has the barrels of each district's flushes, which are all too small to win.
+fn follow_model(moves: [Move]) {
+  (tabs, names) = ([open_game(), open_game()], ["Mudlark Lane", "Pudding Row"])
+  var model: List<List<Int>> = [[], []], place = 0, side = 0
+  for move in moves {
+    match move {
+      :flush_ten | :flush_fifteen => if model[place].size < 3 {
+        barrels = if move == :flush_ten { 10 } else { 15 }
+        flush(tabs[side], barrels)
+        model[place].push(barrels)
+      }
+      :undo => if model[place].pop() is not none { tabs[side].click("Undo") }
+      :start_over => if not model[place].is_empty() {
+        tabs[side].click("Start over")
+        model[place].clear()
+      }
+      :other_district => place = 1 - place
+      :other_tab => side = 1 - side
+      :reload => tabs[side].reload()
+    }
+
+    tabs[side].click(names[place])
+    expect logged_barrels(tabs[side]) == model[place]
+  }
+
+  tabs[side].reload()
+  for at, name in names {
+    tabs[side].click(name)
+    expect logged_barrels(tabs[side]) == model[at]
+  }
+}
+
+test "a flush stays until the player takes it back, through any reloads and tabs" (moves: Moves) {
+  set_time_limit(120s)
+  follow_model(moves)
+}
