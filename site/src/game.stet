@@ -9,16 +9,12 @@ import ./saved
 pub const longest_frame = 250.0
 
 // Every district keeps its job while the player looks at another.
-var jobs: List<Job> = districts.map(district => Job(district))
+var jobs: List<Job> = districts.map(district => Job.replay(district, saved.plans(district)))
 
 // The page opens at the first district that hasn't been won.
 pub var district_index: Int = districts.find_where(it => saved.best_stars(it.name) == 0) else 0
 
-pub var plan = Plan {
-  ball: :duchess,
-  entrance: districts[@district_index].entrances[0],
-  barrels: 50,
-}
+pub var plan = plan_for(@jobs[@district_index], :duchess, 50)
 
 // How far the running flush is toward its next tick, from 0 to 1.
 pub var part_tick = 0.0
@@ -29,10 +25,15 @@ pub live stage = @job.stage()
 
 pub live can_open_gate = @job.can_open_gate(@plan)
 
+// What the planner opens with. The ball and the water are for a job that hasn't begun.
+fn plan_for(job: Job, ball: Ball, barrels: Barrels) -> Plan {
+  job.flushes.last()?.plan else Plan { ball, entrance: job.district.entrances[0], barrels }
+}
+
 pub fn visit(index: Int) {
   if index == @district_index { return }
   @district_index = index
-  @plan = @job.flushes.last()?.plan else Plan { ..@plan, entrance: @district.entrances[0] }
+  @plan = plan_for(@job, @plan.ball, @plan.barrels)
 }
 
 pub fn choose_ball(ball: Ball) { @plan.ball = ball }
@@ -42,22 +43,43 @@ pub fn choose_entrance(entrance: Int) {
   if @stage == :planning { @plan.entrance = entrance }
 }
 
-pub fn open_gate() { @jobs[@district_index].open_gate(@plan) }
-
-pub fn skip() {
-  @jobs[@district_index].finish_flush()
-  saved.record_stars(@job)
+pub fn open_gate() {
+  @jobs[@district_index].open_gate(@plan)
+  saved.keep_flushes(@job)
 }
+
+pub fn skip() { @jobs[@district_index].finish_flush() }
 
 // The plan that's taken back is left in the planner, since the player will want to adjust it.
 pub fn undo() {
   @plan = @job.flushes.last()?.plan else return
   @jobs[@district_index].undo()
+  saved.keep_flushes(@job)
 }
 
 pub fn start_over() {
   @plan = @job.flushes.first()?.plan else return
   @jobs[@district_index] = Job(@district)
+  saved.keep_flushes(@job)
+}
+
+// A job may be won by watching, by Skip, or by a reload that plays its last flush to the end.
+task save_stars {
+  restart on @jobs.map(job => job.stars())
+
+  for job in @jobs { saved.record_stars(job) }
+}
+
+// Without this, a move in this tab would save over the flushes that were made in another.
+task follow_other_tabs {
+  restart on districts.map(district => saved.plans(district))
+
+  for index, district in districts {
+    plans = saved.plans(district)
+    if plans == @jobs[index].plans() { continue }
+    @jobs[index] = Job.replay(district, plans)
+    if index == @district_index { @plan = plan_for(@job, @plan.ball, @plan.barrels) }
+  }
 }
 
 task run_flush {
@@ -72,7 +94,5 @@ task run_flush {
       @jobs[@district_index].tick()
       @part_tick -= 1.0
     }
-
-    saved.record_stars(@job)
   }
 }

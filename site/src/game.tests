@@ -1,3 +1,4 @@
+import random
 import test_tabs { BrowserTab, becomes_true, css, wait }
 import ./helpers { flush, open_game }
 
@@ -52,7 +53,6 @@ test "a job that's half done is still there after a reload, and can be undone" {
 }
 
 type Move = flush_ten | flush_fifteen | undo | start_over | other_district | other_tab | reload
-type Moves = List<Move> where it.size <= 10
 
 fn logged_barrels(tab: BrowserTab) -> List<Int> {
   tab.texts(css(".logbook tbody tr > :nth-child(5)")).filter_map(text => text.to_int())
@@ -90,7 +90,19 @@ fn follow_model(moves: [Move]) {
   }
 }
 
-test "a flush stays until the player takes it back, through any reloads and tabs" (moves: Moves) {
+// Each run takes seconds in Chromium, so this draws a few long ones, with every move twice in each.
+test "a flush stays until the player takes it back, through any reloads and tabs" {
   set_time_limit(120s)
+  var rng = random.new(each(0..6)), moves = Move.all[..] + Move.all
+  rng.shuffle(edit moves)
   follow_model(moves)
+}
+
+test "a second tab shows the first one's flushes, and doesn't cut short the one being watched" {
+  (first, second) = (open_game(), open_game())
+  first.click("Terrier, 32 inches")
+  first.click("Open the gate")
+  wait(1s)
+  expect barrels_used(second) == "50" and second.is_checked("Terrier, 32 inches")
+  expect first.is_visible("Skip to the end")
 }

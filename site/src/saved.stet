@@ -1,7 +1,8 @@
 // What the browser remembers between visits.
 import json { Json }
 import storage
-import ./rules/job { Job }
+import ./rules/flush { Plan }
+import ./rules/job { District, Job }
 
 type StarCount = Int where 0 <= it <= 3
 
@@ -28,6 +29,19 @@ pub fn best_stars(district: Str) -> Int { @progress.value.stars(district) }
 // Even a win that's no better is saved, since the save of the best one may have failed.
 pub fn record_stars(job: Job) {
   if job.stage() == :won { @progress.change(it => it.record(job)) }
+}
+
+// The plans of the flushes that have been made in each district, by its name. They have a slot of
+// their own, so that damage to them costs no stars.
+data Work { flushes: Map<Text, List<Plan>> = Map() }
+Work is Json
+
+live work = storage.slot("sewer-ball-work", Work {})
+
+pub fn plans(district: District) -> List<Plan> { @work.value.flushes.get(district.name) else [] }
+
+pub fn keep_flushes(job: Job) {
+  @work.change(it => it.flushes[job.district.name] = job.plans())
 }
 
 // Someone who has asked their device for less motion starts with the camera still.

@@ -80,3 +80,28 @@ test "a win saves the best stars so far, whichever earlier saves failed" {
   tab.reload()
   expect stars_in_nav(tab) == [max(first.1, second.1), 0, 0, 0, 0, 0]
 }
+
+test "a flush that's cut short by a reload is played to its end, and its win is saved" {
+  tab = open_game()
+  tab.type("Water", "65")
+  tab.click("Open the gate")
+  wait(1s)
+  tab.reload()
+  expect tab.texts(css(".tally strong")) == ["334", "12", "65"]
+  tab.click("Start over")
+  tab.reload()
+  expect stars_in_nav(tab) == [3, 0, 0, 0, 0, 0]
+}
+
+test "damaged flushes cost no stars, and one at a gate that isn't there is left out" {
+  tab = open_game()
+  flush(tab, 65)
+  tab.store(:local, "sewer-ball-work", `{"flushes":{"Pudding Row":[{"ball":"poodle"}]}}`)
+  tab.reload()
+  expect stars_in_nav(tab) == [3, 0, 0, 0, 0, 0] and tab.is_visible("3 flushes left")
+
+  plans = [99, 0].map(gate => `{"ball":"terrier","barrels":15,"entrance":` + "{gate}}")
+  tab.store(:local, "sewer-ball-work", `{"flushes":{"Pudding Row":[` + plans.join(",") + "]}}")
+  tab.reload()
+  expect tab.is_visible("2 flushes left") and tab.is_checked("Terrier, 32 inches")
+}

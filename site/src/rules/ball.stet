@@ -1,10 +1,13 @@
 // The balls and the tunnels come in three sizes each, measured across in inches.
+import json { Json }
 
 pub table Ball | inches: Int | title: Str {
   terrier      | 32          | "Terrier"
   bulldog      | 44          | "Bulldog"
   duchess      | 56          | "Duchess"
 }
+
+Ball is Json
 
 pub table Bore | inches: Int {
   narrow       | 36

@@ -71,3 +71,8 @@ test "every district has a job to do, and a ball for each of its gates" {
     expect every room in rooms { rooms.count(other => other == room) == 1 }
   }
 }
+
+test "any job can be made again from its plans" (choice: u8, moves: List<(Ball, Int, Barrels)>) {
+  job = played(districts[choice % districts.size], moves)
+  expect Job.replay(job.district, job.plans()) == job
+}

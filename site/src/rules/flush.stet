@@ -1,4 +1,5 @@
 // One flush, from the opening of the gate until the last of the water has run away.
+import json { Json }
 import ./ball { Ball }
 import ./current
 import ./sewer { Sewer, Tunnel, end_of }
@@ -20,6 +21,7 @@ pub type Barrels = Int where least_barrels <= it <= most_barrels
 
 // `entrance` is the junction where the ball goes in.
 pub data Plan { ball: Ball, entrance: Int, barrels: Barrels }
+Plan is Json
 
 // A ball comes out at the end of the sewer, wedges where it fits no tunnel, or is stranded when the
 // water runs out.

@@ -48,6 +48,22 @@ pub fn Job.new(take district: District) -> Job {
   Job { district, flushes: [] }
 }
 
+// Nothing is left to chance, so a job can be made again from its plans. Each is played to its end,
+// and one whose gate won't open is left out.
+pub fn Job.replay(take district: District, plans: [Plan]) -> Job {
+  claim result.district == district and result.stage() != :flushing
+
+  var job = Job(district)
+  for plan in plans {
+    job.open_gate(plan)
+    job.finish_flush()
+  }
+
+  job
+}
+
+pub fn Job.plans(self) -> List<Plan> { @flushes.map(flush => flush.plan) }
+
 pub fn Job.silt(self) -> read Silt {
   claim result.settled.sum() + result.suspended.sum() + result.trapped == @district.silt.total
   claim result
