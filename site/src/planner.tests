@@ -63,3 +63,16 @@ test "the forecast and the drawn route go by the silt that the last flush left" 
   expect tab.is_visible("As the silt lies, it heads for the trap.")
   expect color_at(tab, 1045.0, 398.0).g == 0xf0
 }
+
+test "a plan that's being made is still there after a look at another district" {
+  tab = open_game()
+  tab.click("Pudding Row")
+  flush(tab, 25)
+  tab.click("Bulldog, 44 inches")
+  tab.click("Gate B")
+  tab.type("Water", "40")
+  tab.click("Mudlark Lane")
+  tab.click("Pudding Row")
+  expect tab.is_checked("Bulldog, 44 inches") and tab.is_checked("Gate B")
+  expect tab.value("Water") == "40"
+}
