@@ -76,3 +76,30 @@ test "a plan that's being made is still there after a look at another district" 
   expect tab.is_checked("Bulldog, 44 inches") and tab.is_checked("Gate B")
   expect tab.value("Water") == "40"
 }
+
+type Change = ball | button | cistern | water | undo | start_over
+
+test "however a plan was changed, the page is as it was left after a visit elsewhere or a reload" {
+  set_time_limit(120s)
+  tab = open_game()
+  tab.click("Follow the ball")
+  tab.click("Pudding Row")
+  for barrels in [10, 15] { flush(tab, barrels) }
+  match Change.all[each(0..Change.all.size)] {
+    :ball => tab.click("Terrier, 32 inches")
+    :button => tab.click("Gate B")
+    :cistern => press_picture(tab, 414.0, 100.0)
+    :water => tab.type("Water", "35")
+    :undo => tab.click("Undo")
+    :start_over => tab.click("Start over")
+  }
+
+  left = tab.screen()
+  tab.click("Mudlark Lane")
+  tab.click("Bulldog, 44 inches")
+  tab.click("Pudding Row")
+  expect tab.screen() == left
+  tab.reload()
+  tab.click("Pudding Row")
+  expect tab.screen() == left
+}
