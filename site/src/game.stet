@@ -14,7 +14,8 @@ var jobs: List<Job> = districts.map(district => Job.replay(district, saved.plans
 // The page opens at the first district that hasn't been won.
 pub var district_index: Int = districts.find_where(it => saved.best_stars(it.name) == 0) else 0
 
-pub var plan = plan_for(@jobs[@district_index], :duchess, 50)
+// A district where nothing has been chosen yet starts with the ball and water from the one before.
+var carried: (Ball, Barrels) = (:duchess, 50)
 
 // How far the running flush is toward its next tick, from 0 to 1.
 pub var part_tick = 0.0
@@ -23,24 +24,26 @@ pub live district = districts[@district_index]
 pub live job = @jobs[@district_index]
 pub live stage = @job.stage()
 
+pub live plan = plan_for(@job, @carried.0, @carried.1)
 pub live can_open_gate = @job.can_open_gate(@plan)
 
-// What the planner opens with. The ball and the water are for a job that hasn't begun.
 fn plan_for(job: Job, ball: Ball, barrels: Barrels) -> Plan {
+  if job.stage() == :planning and saved.draft(job.district) is some(draft) { return draft }
   job.flushes.last()?.plan else Plan { ball, entrance: job.district.entrances[0], barrels }
 }
 
 pub fn visit(index: Int) {
-  if index == @district_index { return }
+  @carried = (@plan.ball, @plan.barrels)
   @district_index = index
-  @plan = plan_for(@job, @plan.ball, @plan.barrels)
 }
 
-pub fn choose_ball(ball: Ball) { @plan.ball = ball }
-pub fn store_water(barrels: Barrels) { @plan.barrels = barrels }
+fn choose(plan: Plan) { saved.keep_draft(@district, plan) }
+
+pub fn choose_ball(ball: Ball) { choose(Plan { ..@plan, ball }) }
+pub fn store_water(barrels: Barrels) { choose(Plan { ..@plan, barrels }) }
 
 pub fn choose_entrance(entrance: Int) {
-  if @stage == :planning { @plan.entrance = entrance }
+  if @stage == :planning { choose(Plan { ..@plan, entrance }) }
 }
 
 pub fn open_gate() {
@@ -52,13 +55,13 @@ pub fn skip() { @jobs[@district_index].finish_flush() }
 
 // The plan that's taken back is left in the planner, since the player will want to adjust it.
 pub fn undo() {
-  @plan = @job.flushes.last()?.plan else return
+  choose(@job.flushes.last()?.plan else return)
   @jobs[@district_index].undo()
   saved.keep_flushes(@job)
 }
 
 pub fn start_over() {
-  @plan = @job.flushes.first()?.plan else return
+  choose(@job.flushes.first()?.plan else return)
   @jobs[@district_index] = Job(@district)
   saved.keep_flushes(@job)
 }
@@ -76,9 +79,7 @@ task follow_other_tabs {
 
   for index, district in districts {
     plans = saved.plans(district)
-    if plans == @jobs[index].plans() { continue }
-    @jobs[index] = Job.replay(district, plans)
-    if index == @district_index { @plan = plan_for(@job, @plan.ball, @plan.barrels) }
+    if plans != @jobs[index].plans() { @jobs[index] = Job.replay(district, plans) }
   }
 }
 

@@ -31,9 +31,9 @@ pub fn record_stars(job: Job) {
   if job.stage() == :won { @progress.change(it => it.record(job)) }
 }
 
-// The plans of the flushes that have been made in each district, by its name. They have a slot of
-// their own, so that damage to them costs no stars.
-data Work { flushes: Map<Text, List<Plan>> = Map() }
+// By each district's name, the plans of the flushes that have been made, and the one that's being
+// made for the next. They have a slot of their own, so that damage to them costs no stars.
+data Work { flushes: Map<Text, List<Plan>> = Map(), drafts: Map<Text, Plan> = Map() }
 Work is Json
 
 live work = storage.slot("sewer-ball-work", Work {})
@@ -42,6 +42,16 @@ pub fn plans(district: District) -> List<Plan> { @work.value.flushes.get(distric
 
 pub fn keep_flushes(job: Job) {
   @work.change(it => it.flushes[job.district.name] = job.plans())
+}
+
+// Another version of the page may have saved one for a gate that isn't there.
+pub fn draft(district: District) -> Plan? {
+  plan = try @work.value.drafts.get(district.name)
+  if district.entrances.has(plan.entrance) { plan } else { none }
+}
+
+pub fn keep_draft(district: District, plan: Plan) {
+  @work.change(it => it.drafts[district.name] = plan)
 }
 
 // Someone who has asked their device for less motion starts with the camera still.

@@ -105,3 +105,29 @@ test "damaged flushes cost no stars, and one at a gate that isn't there is left 
   tab.reload()
   expect tab.is_visible("2 flushes left") and tab.is_checked("Terrier, 32 inches")
 }
+
+test "a saved plan for a gate that isn't there is ignored" {
+  tab = open_game()
+  plan = `{"ball":"terrier","entrance":1,"barrels":15}`
+  tab.store(:local, "sewer-ball-work", `{"drafts":{"Mudlark Lane":` + plan + "}}")
+  tab.reload()
+  expect tab.is_checked("Gate A") and tab.is_checked("Duchess, 56 inches")
+}
+
+test "the game can be played while nothing can be saved, and the next save catches up" {
+  tab = open_game()
+  flush(tab, 10)
+  tab.set_storage_full(true)
+  flush(tab, 15)
+  tab.click("Terrier, 32 inches")
+  tab.hide()
+  wait(1s)
+  tab.show()
+  wait(1s)
+  expect tab.is_visible("1 flush left") and tab.is_checked("Terrier, 32 inches")
+  tab.set_storage_full(false)
+  tab.type("Water", "20")
+  before = tab.texts(css("main"))
+  tab.reload()
+  expect tab.texts(css("main")) == before and tab.is_checked("Terrier, 32 inches")
+}
