@@ -30,6 +30,14 @@ test "on a phone nothing sticks out, and the picture is in view when the gate op
   expect not tab.overflows_horizontally(css("html"))
 }
 
+test "on a phone that's held sideways, the picture is in view when the gate opens" {
+  tab = open_game()
+  tab.resize(740, 340)
+  tab.click("Open the gate")
+  picture = tab.bounding_box(css("canvas"))
+  expect picture.y >= 0.0 and picture.y + picture.height <= 340.0
+}
+
 test "random clicking breaks nothing" {
   set_time_limit(120s)
   open_game().run_random_steps(80)
