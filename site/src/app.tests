@@ -1,4 +1,4 @@
-import test_tabs { css, role }
+import test_tabs { BoundingBox, css, role }
 import ./helpers { open_game }
 
 with test_tabs
@@ -36,6 +36,28 @@ test "on a phone that's held sideways, the picture is in view when the gate open
   tab.click("Open the gate")
   picture = tab.bounding_box(css("canvas"))
   expect picture.y >= 0.0 and picture.y + picture.height <= 340.0
+}
+
+fn is_on_screen(box: BoundingBox, height: Int) -> Bool {
+  box.y > -1.0 and box.y + box.height < F64(height) + 1.0
+}
+
+test "on any screen, the whole picture and Skip are in view when the gate opens" {
+  set_time_limit(120s)
+  width = each(320, 568, 700, 900, 932, 1400)
+  tab = open_game()
+  tab.click("The Grand Collector")
+  for height in [320, 430, 575, 700, 1000] {
+    tab.resize(width, height)
+    tab.click("Open the gate")
+    (picture, skip) = (tab.bounding_box(css("canvas")), tab.bounding_box("Skip to the end"))
+    expect is_on_screen(picture, height) and is_on_screen(skip, height)
+    expect picture.width >= 240.0 and not picture.overlaps(skip)
+    expect not tab.overflows_horizontally(css("html"))
+    tab.click("Skip to the end")
+    expect not tab.overflows_horizontally(css("html"))
+    tab.click("Undo")
+  }
 }
 
 test "random clicking breaks nothing" {
