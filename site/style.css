@@ -180,14 +180,29 @@ aside section, .planner, .strip {
   .page { padding-inline: 10px }
   h1 { font-size: 1.5rem }
   nav { flex: 1 0 100% }
-  nav button { flex: 1 }
+  nav button { flex: 1; width: auto }
   main { grid-template: none / minmax(0, 1fr) }
   aside { grid-area: auto }
 }
 
-/* On an upright phone, the picture stays in view while the controls scroll under it. */
-@media (max-width: 600px) and (orientation: portrait) {
+/* On an upright phone or tablet, the picture stays in view while the controls scroll under it. */
+@media (max-width: 900px) and (orientation: portrait) {
   :root { scroll-padding-top: 62vw }
   canvas { position: sticky; top: 0; z-index: 2; box-shadow: 0 0 0 6px #161212 }
+}
+
+@media (max-width: 600px) and (orientation: portrait) {
   .options { flex: 1 0 100%; justify-content: space-between }
+}
+
+/* On a small or short screen that's held sideways, they scroll beside it. */
+@media (560px <= width <= 900px) and (orientation: landscape), (width > 900px) and (height <= 570px) {
+  main {
+    /* The picture is kept short enough to fit under the header. */
+    grid-template: auto auto 1fr / minmax(0, calc((100dvh - 115px) * 1200 / 720)) minmax(300px, 1fr);
+    column-gap: 8px;
+  }
+
+  canvas { position: sticky; top: 8px; grid-row: 1 / 4 }
+  aside { grid-area: auto }
 }
