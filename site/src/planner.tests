@@ -103,3 +103,19 @@ test "however a plan was changed, the page is as it was left after a visit elsew
   tab.click("Pudding Row")
   expect tab.screen() == left
 }
+
+test "a tap on a cistern chooses its gate, but a scroll that starts there or a right click doesn't" {
+  tab = open_game()
+  tab.resize(360, 700)
+  tab.click("Bath Street")
+  tab.finger_down(css("canvas"), 210.0, 30.0)
+  tab.finger_move(css("canvas"), 210.0, -80.0)
+  tab.finger_up()
+  expect tab.is_checked("Gate A")
+  tab.point_at(css("canvas"), 210.0, 30.0)
+  tab.right_click(css("canvas"))
+  expect tab.is_checked("Gate A")
+  tab.finger_down(css("canvas"), 210.0, 30.0)
+  tab.finger_up()
+  expect tab.is_checked("Gate C")
+}
