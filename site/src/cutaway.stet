@@ -16,12 +16,12 @@ pub view Cutaway() {
     key={game.district_index}
     role="img"
     aria-label="A cutaway of the sewer under {game.district.name}"
-    on.pointerdown={pick_gate(event)}
+    on.click={pick_gate(event)}
     on.mount={await animate(element)}
   ></canvas>
 }
 
-// A press on a cistern, or near enough for a finger, chooses its entrance.
+// A click on a cistern, or near enough for a finger, chooses its entrance.
 fn pick_gate(event: PointerEvent) {
   point = @camera.point_at(event.x, event.y, event.width)
   if gates.near(game.district, point) is some(entrance) { game.choose_entrance(entrance) }
