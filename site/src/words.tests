@@ -21,3 +21,12 @@ test "the verdict names just the terms that were broken, and one that's met exac
     expect verdict(after_one_flush(quota, spill_limit, water_limit)) == expected
   }
 }
+
+test "a ball that's stranded in its second cell has rolled 1 foot" {
+  job = Job.replay(districts[3], [
+    Plan { ball: :bulldog, entrance: 1, barrels: 35 },
+    Plan { ball: :terrier, entrance: 4, barrels: 10 },
+  ])
+
+  expect ending(job.flushes[1]) == "ran out of water after 1 foot"
+}
