@@ -80,7 +80,7 @@ pub fn ending(flush: Flush) -> Text {
     (some(:came_out), :spill(place)) => "burst into the {place.title}"
     (some(:came_out), _) => "reached the trap"
     (some(:wedged), _) => "wedged at the narrows"
-    (some(:stranded), _) => "ran out of water after {feet_rolled(flush)} feet"
+    (some(:stranded), _) => "ran out of water after {feet_rolled(flush).with_noun("foot", "feet")}"
   }
 }
 
