@@ -16,3 +16,11 @@ test "a bank is spread ahead of the ball, and the picture neither adds silt nor 
     job.tick()
   }
 }
+
+// The last ten cells of this 36-inch tunnel are left with 41 units, falling to 20 at its end.
+test "a bank that's too long for the rest of its tunnel isn't drawn as a plug at the end" {
+  job = Job.replay(districts[2], [Plan { ball: :terrier, entrance: 0, barrels: 40 }])
+  last = job.district.sewer.tunnels[5].end_cell() - 1
+  expect job.silt().settled[last] == 20
+  expect depths(job)[last] < 30.0
+}
