@@ -1,5 +1,6 @@
+import ../rules/ball { Ball }
 import ../rules/districts { districts }
-import ../rules/flush { Plan }
+import ../rules/flush { Barrels, Plan }
 
 test "gentle silt is drawn just as it lies" {
   job = Job(districts[0])
@@ -23,4 +24,25 @@ test "a bank that's too long for the rest of its tunnel isn't drawn as a plug at
   last = job.district.sewer.tunnels[5].end_cell() - 1
   expect job.silt().settled[last] == 20
   expect depths(job)[last] < 30.0
+}
+
+test "after any flushes, each tunnel is drawn with its own silt, and no fuller than it is" (
+  choice: u8,
+  moves: List<(Ball, u8, Barrels)>,
+) {
+  district = districts[choice % districts.size]
+  job = Job.replay(district, moves.map(((ball, gate, barrels)) => {
+    Plan { ball, entrance: district.entrances[gate % district.entrances.size], barrels }
+  }))
+
+  (inches, units) = (depths(job), job.silt().settled)
+  for tunnel in district.sewer.tunnels {
+    (first, end) = (tunnel.first_cell, tunnel.end_cell())
+    expect inches[first..end].sum().is_near(F64(units[first..end].sum()), 0.001)
+
+    // A mound may spread over a cell, but never fills more than three quarters of the bore there.
+    expect every cell in first..end {
+      0.0 <= inches[cell] <= max(F64(units[cell]), 0.75 * F64(tunnel.bore.inches)) + 0.001
+    }
+  }
 }
