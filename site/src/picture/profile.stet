@@ -43,6 +43,7 @@ fn heap_bank(edit inches: List<F64>, flush: Flush) {
 
 fn slump(edit inches: List<F64>, lane: [Int], tunnel: Tunnel) {
   brim = fullest * F64(tunnel.bore.inches)
+  room = lane.map(cell => max(inches[cell], brim))
   for _ in 0..4 {
     for step in 1..lane.size {
       (here, next) = (lane[step - 1], lane[step])
@@ -51,6 +52,13 @@ fn slump(edit inches: List<F64>, lane: [Int], tunnel: Tunnel) {
       inches[here] -= sliding
       inches[next] += sliding
     }
+  }
+
+  // What the lane's end has no room for backs up toward where it came from.
+  for step in reverse 1..lane.size {
+    excess = max(inches[lane[step]] - room[step], 0.0)
+    inches[lane[step]] -= excess
+    inches[lane[step - 1]] += excess
   }
 }
 
