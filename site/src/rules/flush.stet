@@ -159,7 +159,7 @@ pub fn Flush.tick(edit self) {
   }
 
   // The hold goes by the speed, so that has to be the ball's real one.
-  claim @is_over() or @speed == stride
+  claim @speed == stride or old @is_over()
 
   // It wedges only if it fits no tunnel, and is stranded only once the water has gone.
   claim if is_free {
@@ -173,6 +173,10 @@ pub fn Flush.tick(edit self) {
   // Every tick uses water, and when that's gone all the silt sinks and nothing more happens.
   claim if old @is_over() { identical(self, old self) } else { @water() < old @water() }
   claim if @is_over() and not old @is_over() { @silt.suspended.sum() == 0 and @ending is not none }
+
+  // What leaves the dam banks up behind a stalled ball, and only the jet gets past.
+  claim if old @dammed > 0 { @dammed < old @dammed }
+  claim if is_free and not is_pushed and not @is_over() { @water() == old @water() - @jet }
 
   // Silt is lifted or sunk where it is, or else moved to the next place downstream.
   claim before Silt.move(_, from, to, _) {
@@ -203,10 +207,16 @@ pub fn Flush.tick(edit self) {
     }
   }
 
-  // The ball takes its bank along. It leaves a layer of up to half its slack, and whatever sinks.
+  // The ball takes its bank along. It leaves a layer as deep as half its slack, and whatever sinks.
   spec left = old @cell()
-  claim if (@cell() != left or comes_out) and not @is_over() {
-    @silt.settled[left] <= old (@plan.ball.slack(@tunnel.bore) / 2 + @silt.suspended[left])
+  spec layer = old min(@bank(), @plan.ball.slack(@tunnel.bore) / 2)
+  claim if @cell() != left or comes_out {
+    layer <= @silt.settled[left] <= layer + old @silt.suspended[left]
+  }
+
+  // The bank slides along the bed, and isn't thrown into the water ahead.
+  claim before Silt.move(_, from, to, _) {
+    if from is :bed(cell) and to is :water(over) { over == cell }
   }
 
   if @is_over() { return }
