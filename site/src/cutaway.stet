@@ -16,12 +16,13 @@ pub view Cutaway() {
     key={game.district_index}
     role="img"
     aria-label="A cutaway of the sewer under {game.district.name}"
-    on.click={pick_gate(event)}
+    on.pointerup={if event.button == 0 { pick_gate(event) }}
     on.mount={await animate(element)}
   ></canvas>
 }
 
-// A click on a cistern, or near enough for a finger, chooses its entrance.
+// A press on a cistern, or near enough for a finger, chooses its entrance. It counts when it's let
+// go, since a touch that turns into a scroll never is.
 fn pick_gate(event: PointerEvent) {
   point = @camera.point_at(event.x, event.y, event.width)
   if gates.near(game.district, point) is some(entrance) { game.choose_entrance(entrance) }
