@@ -34,7 +34,7 @@ pub fn Tunnel.flow(self, silt: Silt) -> Int {
   claim every cell in @first_cell..@end_cell() { result <= @flow_over(silt.settled[cell]) }
   claim any cell in @first_cell..@end_cell() { result == @flow_over(silt.settled[cell]) }
 
-  deepest = silt.settled[@first_cell..@end_cell()].max() else 0
+  deepest = silt.settled[@first_cell..@end_cell()].max() else panic("a tunnel has no cells")
   max(@steepness * (@bore.inches - deepest) / 10, 1)
 }
 
