@@ -1,7 +1,7 @@
 import ./samples { forked }
 
 // Lifts two units at each tick from the cell before the fork, and counts where they have gone.
-test "at a fork, suspended silt splits in proportion to the flows" {
+test "at a fork, a steady stream of suspended silt splits in proportion to the flows" {
   (sewer, empty) = forked(:wide, :narrow)
   (main, drain) = (sewer.tunnels[1], sewer.tunnels[2])
   var beds = empty.settled
