@@ -1,5 +1,6 @@
 // The town's districts, from the easiest to the hardest. Each is laid out in a space 1200 inches
 // wide and 720 high, with the street near the top. A junction's `y` is that of its floor.
+// Retuning one changes the jobs that players have saved there, and districts.tests says so.
 import ./job { Contract, District }
 import ./sewer { Junction }
 import ./survey { Reach, survey }
