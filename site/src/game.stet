@@ -26,6 +26,7 @@ pub live stage = @job.stage()
 
 pub live plan = plan_for(@job, @carried.0, @carried.1)
 pub live can_open_gate = @job.can_open_gate(@plan)
+pub live can_undo_start_over = saved.can_undo_start_over(@district)
 
 fn plan_for(job: Job, ball: Ball, barrels: Barrels) -> Plan {
   if job.stage() == :planning and saved.draft(job.district) is some(draft) { return draft }
@@ -61,9 +62,13 @@ pub fn undo() {
 }
 
 pub fn start_over() {
-  choose(@job.flushes.first()?.plan else return)
+  saved.start_over(@district, @job.flushes.first()?.plan else return)
   @jobs[@district_index] = Job(@district)
-  saved.keep_flushes(@job)
+}
+
+pub fn undo_start_over() {
+  saved.undo_start_over(@district)
+  @jobs[@district_index] = Job.replay(@district, saved.plans(@district))
 }
 
 // A job may be won by watching, by Skip, or by a reload that plays its last flush to the end.

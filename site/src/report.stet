@@ -22,6 +22,11 @@ pub view Report() {
           </button>
         }
       </div>
+    } else if game.can_undo_start_over {
+      <button on.click={game.undo_start_over()}>
+        <Icon name={icons.undo_2}/>
+        "Undo start over"
+      </button>
     }
   </div>
 }

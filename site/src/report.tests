@@ -84,7 +84,7 @@ test "starting over puts the silt back" {
   flush(tab, 65)
   tab.click("Start over")
   expect figures(tab) == ["0", "0", "0"] and is_silt(color_at(tab, 337.0, 318.0))
-  expect tab.is_enabled("Open the gate") and not tab.is_visible("Undo")
+  expect tab.is_enabled("Open the gate") and tab.texts(css(".strip button")) == ["Undo start over"]
 }
 
 test "a ball that's too big can't be sent in" {
@@ -159,4 +159,80 @@ test "the last district lists each room's spill, and its win leads nowhere" {
   expect figures(tab) == ["606", "60", "165"] and report(tab)[0] == "A splendid job!"
   expect tab.texts(css(".spill")) == ["13 units in the bakery", "47 units in the wine cellar"]
   expect not tab.is_visible("Next district")
+}
+
+fn logbook_rows(tab: BrowserTab) -> Int { tab.count(css(".logbook tbody tr")) }
+
+test "Undo start over brings back a win, and Undo then takes one flush at a time" {
+  tab = open_game()
+  tab.click("Sexton's Close")
+  for barrels in [40, 60] { flush(tab, barrels) }
+  before = tab.screen()
+  expect figures(tab) == ["374", "13", "100"] and not tab.is_visible("Undo start over")
+  tab.click("Start over")
+  expect figures(tab) == ["0", "0", "0"] and report(tab)[0] == "3 flushes left"
+  expect not tab.is_visible(css(".logbook")) and tab.value("Water") == "40"
+  expect tab.texts(css(".strip button")) == ["Undo start over"]
+  tab.click("Undo start over")
+  expect figures(tab) == ["374", "13", "100"] and report(tab)[0] == "A splendid job!"
+  expect logbook_rows(tab) == 2 and tab.screen() == before
+  tab.click("Undo")
+  expect figures(tab) == ["0", "13", "40"] and logbook_rows(tab) == 1 and tab.value("Water") == "60"
+}
+
+test "Undo start over outlasts a new plan, a visit and a reload, and brings back the old plan" {
+  tab = open_game()
+  tab.click("Sexton's Close")
+  flush(tab, 40)
+  tab.click("Bulldog, 44 inches")
+  tab.type("Water", "75")
+  tab.click("Start over")
+  tab.type("Water", "20")
+  tab.click("Mudlark Lane")
+  expect not tab.is_visible("Undo start over")
+  tab.reload()
+  tab.click("Sexton's Close")
+  tab.click("Undo start over")
+  expect figures(tab) == ["0", "13", "40"] and report(tab)[0] == "2 flushes left"
+  expect tab.is_checked("Bulldog, 44 inches") and tab.value("Water") == "75"
+}
+
+test "opening the gate ends the offer to undo Start over, and Undo doesn't renew it" {
+  tab = open_game()
+  flush(tab, 65)
+  expect figures(tab) == ["334", "12", "65"]
+  tab.click("Start over")
+  flush(tab, 10)
+  tab.click("Undo")
+  expect figures(tab) == ["0", "0", "0"] and tab.count(css(".strip button")) == 0
+  tab.reload()
+  tab.click("Mudlark Lane")
+  expect figures(tab) == ["0", "0", "0"] and tab.count(css(".strip button")) == 0
+  expect tab.count(css("nav button:first-child .lit")) == 3
+}
+
+test "tabs share the offer to undo Start over, and each district has its own" {
+  first = open_game()
+  for _ in 0..3 { flush(first, 10) }
+  first.click("Start over")
+  first.click("Pudding Row")
+  flush(first, 25)
+  first.click("Bulldog, 44 inches")
+  first.click("Gate B")
+  flush(first, 40)
+  expect figures(first) == ["290", "2", "65"]
+  first.click("Start over")
+
+  second = open_game()
+  second.click("Undo start over")
+  first.click("Mudlark Lane")
+  for tab in [first, second] {
+    expect figures(tab) == ["0", "0", "30"]
+    expect report(tab)[0] == "Out of flushes, and 300 units short"
+    tab.click("Pudding Row")
+    expect figures(tab) == ["0", "0", "0"]
+  }
+
+  first.click("Undo start over")
+  expect figures(first) == ["290", "2", "65"] and figures(second) == ["290", "2", "65"]
 }

@@ -31,18 +31,58 @@ pub fn record_stars(job: Job) {
   if job.stage() == :won { @progress.change(it => it.record(job)) }
 }
 
-// By each district's name, the plans of the flushes that have been made, and the one that's being
-// made for the next. They have a slot of their own, so that damage to them costs no stars.
-data Work { flushes: Map<Text, List<Plan>> = Map(), drafts: Map<Text, Plan> = Map() }
+// What Start over took from a district.
+data Cleared { flushes: List<Plan>, draft: Plan? }
+Cleared is Json
+
+// By each district's name, the plans of the flushes that have been made, the one that's being made
+// for the next, and what Undo start over would bring back. They have a slot of their own, so that
+// damage to them costs no stars.
+data Work {
+  flushes: Map<Text, List<Plan>> = Map(),
+  drafts: Map<Text, Plan> = Map(),
+  cleared: Map<Text, Cleared> = Map(),
+}
+
 Work is Json
+
+// Once a gate has opened, there's no going back to what Start over took.
+fn Work.keep_flushes(edit self, name: Str, plans: [Plan]) {
+  @flushes[name] = plans
+  if not plans.is_empty() { _ = @cleared.swap_remove(name) }
+}
+
+// Another tab may just have started over, and what that one took mustn't be replaced with nothing.
+fn Work.start_over(edit self, name: Str, first: Plan) {
+  flushes = @flushes.get(name) else return
+  if flushes.is_empty() { return }
+  @cleared[name] = Cleared { flushes, draft: @drafts.get(name) }
+  @flushes[name] = []
+  @drafts[name] = first
+}
+
+fn Work.undo_start_over(edit self, name: Str) {
+  Cleared { flushes, draft } = @cleared.swap_remove(name) else return
+  @flushes[name] = flushes
+  if draft is some(plan) { @drafts[name] = plan } else { _ = @drafts.swap_remove(name) }
+}
 
 live work = storage.slot("sewer-ball-work", Work {})
 
 pub fn plans(district: District) -> List<Plan> { @work.value.flushes.get(district.name) else [] }
 
 pub fn keep_flushes(job: Job) {
-  @work.change(it => it.flushes[job.district.name] = job.plans())
+  @work.change(it => it.keep_flushes(job.district.name, job.plans()))
 }
+
+// Clears a district's flushes, and leaves `first` in its planner.
+pub fn start_over(district: District, first: Plan) {
+  @work.change(it => it.start_over(district.name, first))
+}
+
+pub fn can_undo_start_over(district: District) -> Bool { @work.value.cleared.has(district.name) }
+
+pub fn undo_start_over(district: District) { @work.change(it => it.undo_start_over(district.name)) }
 
 // Another version of the page may have saved one for a gate that isn't there.
 pub fn draft(district: District) -> Plan? {
