@@ -52,27 +52,41 @@ test "a job that's half done is still there after a reload, and can be undone" {
   expect barrels_used(tab) == "10" and tab.value("Water") == "15"
 }
 
-type Move = flush_ten | flush_fifteen | undo | start_over | other_district | other_tab | reload
+type Move =
+  | flush_ten
+  | flush_fifteen
+  | undo
+  | start_over
+  | undo_start_over
+  | other_district
+  | other_tab
+  | reload
 
 fn logged_barrels(tab: BrowserTab) -> List<Int> {
   tab.texts(css(".logbook tbody tr > :nth-child(5)")).filter_map(text => text.to_int())
 }
 
-// The model has the barrels of each district's flushes, which are all too small to win.
+// The model has the barrels of each district's flushes, which are all too small to win, and of
+// those that Start over took.
 fn follow_model(moves: [Move]) {
   (tabs, names) = ([open_game(), open_game()], ["Mudlark Lane", "Pudding Row"])
-  var model: List<List<Int>> = [[], []], place = 0, side = 0
+  var model: List<List<Int>> = [[], []], taken: List<List<Int>> = [[], []], place = 0, side = 0
   for move in moves {
     match move {
       :flush_ten | :flush_fifteen => if model[place].size < 3 {
         barrels = if move == :flush_ten { 10 } else { 15 }
         flush(tabs[side], barrels)
         model[place].push(barrels)
+        taken[place].clear()
       }
       :undo => if model[place].pop() is not none { tabs[side].click("Undo") }
       :start_over => if not model[place].is_empty() {
         tabs[side].click("Start over")
-        model[place].clear()
+        taken[place] = replace(edit model[place], [])
+      }
+      :undo_start_over => if not taken[place].is_empty() {
+        tabs[side].click("Undo start over")
+        model[place] = replace(edit taken[place], [])
       }
       :other_district => place = 1 - place
       :other_tab => side = 1 - side
@@ -81,12 +95,14 @@ fn follow_model(moves: [Move]) {
 
     tabs[side].click(names[place])
     expect logged_barrels(tabs[side]) == model[place]
+    expect tabs[side].is_visible("Undo start over") == not taken[place].is_empty()
   }
 
   tabs[side].reload()
   for at, name in names {
     tabs[side].click(name)
     expect logged_barrels(tabs[side]) == model[at]
+    expect tabs[side].is_visible("Undo start over") == not taken[at].is_empty()
   }
 }
 
@@ -96,6 +112,27 @@ test "a flush stays until the player takes it back, through any reloads and tabs
   var rng = random.new(each(0..6)), moves = Move.all[..] + Move.all
   rng.shuffle(edit moves)
   follow_model(moves)
+}
+
+test "Undo start over brings back the latest job that was cleared, and only once" {
+  set_time_limit(120s)
+  follow_model([
+    :flush_ten, :start_over, :flush_fifteen, :flush_ten, :start_over, :other_district, :flush_ten,
+    :undo, :other_district, :other_tab, :undo_start_over, :undo, :start_over, :reload,
+    :undo_start_over, :undo,
+  ])
+}
+
+test "a flush that's being watched can be cleared and brought back from another tab" {
+  (first, second) = (open_game(), open_game())
+  first.type("Water", "65")
+  first.click("Open the gate")
+  wait(1s)
+  second.click("Start over")
+  expect barrels_used(first) == "0"
+  first.click("Undo start over")
+  expect first.texts(css(".tally strong")) == ["334", "12", "65"]
+  expect first.screen() == second.screen()
 }
 
 test "a second tab shows the first one's flushes, and doesn't cut short the one being watched" {

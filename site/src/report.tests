@@ -236,3 +236,31 @@ test "tabs share the offer to undo Start over, and each district has its own" {
   first.click("Undo start over")
   expect figures(first) == ["290", "2", "65"] and figures(second) == ["290", "2", "65"]
 }
+
+test "Undo start over brings back the cleaned tunnel, and the gate that was chosen" {
+  tab = open_game()
+  flush(tab, 65)
+  tab.click("Start over")
+  expect is_silt(color_at(tab, 337.0, 318.0))
+  tab.click("Undo start over")
+  expect not is_silt(color_at(tab, 337.0, 318.0))
+
+  tab.click("Pudding Row")
+  flush(tab, 25)
+  tab.click("Gate B")
+  tab.click("Start over")
+  expect tab.is_checked("Gate A")
+  tab.click("Undo start over")
+  expect tab.is_checked("Gate B")
+}
+
+test "a double click on Start over, or on the button that undoes it, counts once" {
+  tab = open_game()
+  tab.resize(each(360, 1280), 800)
+  for barrels in [10, 15] { flush(tab, barrels) }
+  tab.double_click("Start over")
+  expect figures(tab)[2] == "0"
+  wait(1s)
+  tab.double_click("Undo start over")
+  expect figures(tab)[2] == "25"
+}

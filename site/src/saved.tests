@@ -131,3 +131,73 @@ test "the game can be played while nothing can be saved, and the next save catch
   tab.reload()
   expect tab.texts(css("main")) == before and tab.is_checked("Terrier, 32 inches")
 }
+
+test "Start over can be undone while nothing can be saved, and the next save keeps the offer" {
+  tab = open_game()
+  flush(tab, 10)
+  tab.set_storage_full(true)
+  flush(tab, 15)
+  before = tab.texts(css("main"))
+  for button in ["Start over", "Undo start over"] { tab.click(button) }
+  expect tab.texts(css("main")) == before
+  tab.click("Start over")
+  tab.set_storage_full(false)
+  tab.type("Water", "20")
+  tab.reload()
+  tab.click("Undo start over")
+  expect tab.texts(css("main")) == before
+}
+
+test "a win that spilled too much has the same figures and its one star after a reload" {
+  tab = open_game()
+  tab.click("Sexton's Close")
+  for _ in 0..2 { flush(tab, 60) }
+  before = tab.screen()
+  expect tab.texts(css(".tally strong")) == ["362", "330", "120"]
+  expect tab.count(css(".report .lit")) == 1
+  tab.reload()
+  tab.click("Sexton's Close")
+  expect tab.screen() == before and stars_in_nav(tab) == [0, 0, 0, 0, 1, 0]
+}
+
+// What the page saved before Start over could be undone.
+const earlier_progress = `{"best":{"Mudlark Lane":2,"Bath Street":3}}`
+
+const earlier_work = `{"flushes":{"Mudlark Lane":[],"Bath Street":[`
+  + `{"ball":"terrier","entrance":0,"barrels":55},{"ball":"bulldog","entrance":1,"barrels":45},`
+  + `{"ball":"duchess","entrance":4,"barrels":25}],`
+  + `"The Grand Collector":[{"ball":"bulldog","entrance":0,"barrels":30}]},`
+  + `"drafts":{"The Grand Collector":{"ball":"terrier","entrance":2,"barrels":85}}}`
+
+test "stars, flushes and plans that an earlier page saved still open, and outlast Start over" {
+  tab = open_game()
+  tab.store(:local, "sewer-ball-progress", earlier_progress)
+  tab.store(:local, "sewer-ball-work", earlier_work)
+  tab.reload()
+  for (name, figures) in [("Bath Street", "600 34 125"), ("The Grand Collector", "0 29 30")] {
+    tab.click(name)
+    before = tab.screen()
+    expect tab.texts(css(".tally strong")).join(" ") == figures
+    expect not tab.is_visible("Undo start over")
+    for button in ["Start over", "Undo start over"] {
+      tab.click(button)
+      expect stars_in_nav(tab) == [2, 0, 0, 3, 0, 0]
+    }
+
+    expect tab.screen() == before
+  }
+
+  expect tab.is_checked("Terrier, 32 inches") and tab.is_checked("Gate B")
+  expect tab.value("Water") == "85"
+}
+
+// A tab hears of another's save a moment late, so both can press a button that only one should.
+test "two tabs that start over at once, or undo that at once, lose nothing" {
+  plan = Plan { ball: :duchess, entrance: 0, barrels: 10 }
+  var shared_work = Work {}
+  shared_work.keep_flushes("Mudlark Lane", [plan, plan])
+  for _ in 0..2 { shared_work.start_over("Mudlark Lane", plan) }
+  for _ in 0..2 { shared_work.undo_start_over("Mudlark Lane") }
+  expect shared_work.flushes.get("Mudlark Lane") == [plan, plan]
+  expect shared_work.drafts.is_empty() and shared_work.cleared.is_empty()
+}
