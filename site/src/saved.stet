@@ -46,14 +46,40 @@ data Work {
 
 Work is Json
 
+// Every district but the named one has the flushes, the plan and the way back that it had.
+spec fn Work.keeps_others(self, earlier: Work, name: Str) -> Bool {
+  every other: Text { other == name or @agrees_on(earlier, other) }
+}
+
+spec fn Work.agrees_on(self, earlier: Work, name: Str) -> Bool {
+  @flushes.get(name) == earlier.flushes.get(name)
+    and @drafts.get(name) == earlier.drafts.get(name)
+    and @cleared.get(name) == earlier.cleared.get(name)
+}
+
+spec fn Work.has_flushes(self, name: Str) -> Bool {
+  @flushes.get(name) is some(plans) and not plans.is_empty()
+}
+
 // Once a gate has opened, there's no going back to what Start over took.
 fn Work.keep_flushes(edit self, name: Str, plans: [Plan]) {
+  claim @keeps_others(old self, name) and identical(@drafts, old @drafts)
+  claim @flushes.get(name) == plans
+  claim @cleared.get(name) == if plans.is_empty() { (old @cleared).get(name) } else { none }
+
   @flushes[name] = plans
   if not plans.is_empty() { _ = @cleared.swap_remove(name) }
 }
 
 // Another tab may just have started over, and what that one took mustn't be replaced with nothing.
 fn Work.start_over(edit self, name: Str, first: Plan) {
+  claim @keeps_others(old self, name)
+  claim if old @has_flushes(name) {
+    not @has_flushes(name) and @drafts.get(name) == first and @cleared.has(name)
+  } else {
+    identical(self, old self)
+  }
+
   flushes = @flushes.get(name) else return
   if flushes.is_empty() { return }
   @cleared[name] = Cleared { flushes, draft: @drafts.get(name) }
@@ -62,9 +88,27 @@ fn Work.start_over(edit self, name: Str, first: Plan) {
 }
 
 fn Work.undo_start_over(edit self, name: Str) {
+  claim @keeps_others(old self, name) and not @cleared.has(name)
+  claim (old @cleared).has(name) or @agrees_on(old self, name)
+
   Cleared { flushes, draft } = @cleared.swap_remove(name) else return
   @flushes[name] = flushes
   if draft is some(plan) { @drafts[name] = plan } else { _ = @drafts.swap_remove(name) }
+}
+
+// Start over and then Undo start over puts back the district's flushes and plan, whatever plan was
+// chosen in between. A claim can't make a call that edits, so this plays the moves and is proved to
+// return true. The page never calls it.
+pub fn start_over_loses_nothing(earlier: Work, name: Str, first: Plan, chosen: Plan?) -> Bool {
+  claim result
+
+  if earlier.flushes.get(name)?.is_empty() else true { return true }
+  var later = earlier
+  later.start_over(name, first)
+  if chosen is some(plan) { later.drafts[name] = plan }
+  later.undo_start_over(name)
+  later.flushes.get(name) == earlier.flushes.get(name)
+    and later.drafts.get(name) == earlier.drafts.get(name)
 }
 
 live work = storage.slot("sewer-ball-work", Work {})
