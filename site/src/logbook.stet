@@ -18,7 +18,7 @@ data Entry {
 Entry is fields.Fields
 
 fn entries_of(job: Job) -> List<Entry> {
-  List.filled_by(job.flushes.count(flush => flush.is_over()), index => {
+  List.filled_by(job.finished(), index => {
     (flush, haul) = (job.flushes[index], job.haul(index))
     Entry {
       number: index + 1,

@@ -18,6 +18,12 @@ pub data District {
   contract: Contract,
 }
 
+// Plans are put in order by ball, smallest first, and then by gate and by barrels.
+pub fn District.rank(self, plan: Plan) -> (Int, Int, Int) {
+  gate = @entrances.find(plan.entrance) else panic("there's no gate at this junction")
+  (plan.ball.inches, gate, plan.barrels)
+}
+
 pub type Stage = planning | flushing | won | lost
 
 pub type Job { pub readonly district: District, pub readonly flushes: List<Flush> }
@@ -62,7 +68,18 @@ pub fn Job.replay(take district: District, plans: [Plan]) -> Job {
   job
 }
 
+// The job as it would be once this plan had been flushed.
+pub fn Job.after(self, plan: Plan) -> Job {
+  var later = self
+  later.open_gate(plan)
+  later.finish_flush()
+  later
+}
+
 pub fn Job.plans(self) -> List<Plan> { @flushes.map(flush => flush.plan) }
+
+// How many flushes have ended, which is all of them unless the latest is still running.
+pub fn Job.finished(self) -> Int { @flushes.count(flush => flush.is_over()) }
 
 pub fn Job.silt(self) -> read Silt {
   claim result.settled.sum() + result.suspended.sum() + result.trapped == @district.silt.total

@@ -1,5 +1,6 @@
-// Small sewers for the rules' tests.
+// Small sewers, and short ways to write plans, for the rules' tests.
 import ./ball { Bore }
+import ./flush { Barrels, Plan }
 import ./sewer { Junction, Sewer }
 import ./silt { Silt }
 import ./survey { Reach, survey }
@@ -21,3 +22,7 @@ pub fn forked(main: Bore, drain: Bore, depth: Int = 0, drain_depth: Int = 0) -> 
     Reach { from: 1, to: 3, bore: drain, depth: drain_depth },
   ])
 }
+
+pub fn terrier(entrance: Int, barrels: Barrels) -> Plan { Plan { ball: :terrier, entrance, barrels } }
+pub fn bulldog(entrance: Int, barrels: Barrels) -> Plan { Plan { ball: :bulldog, entrance, barrels } }
+pub fn duchess(entrance: Int, barrels: Barrels) -> Plan { Plan { ball: :duchess, entrance, barrels } }
