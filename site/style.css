@@ -161,6 +161,10 @@ aside section, .planner, .strip {
 .spill { font-size: 0.87rem }
 .census { font-size: 0.78rem; font-variant-numeric: tabular-nums }
 
+.books { display: grid; grid-template-columns: minmax(0, 1fr); gap: 16px }
+.books h3 { margin: 0; font: 700 1.1rem / 1.3 var(--font-heading) }
+.tries { max-height: 17rem }
+
 .help { width: min(40rem, 94vw); max-width: none }
 .help dl { display: grid; grid-template-columns: auto 1fr; gap: 10px 16px }
 .help dt { color: var(--brass); font: 700 1.1rem / 1.3 var(--font-heading) }

@@ -11,6 +11,7 @@ import ./rules/districts { districts }
 import ./saved
 import ./sound
 import ./tally { Stars, Tally }
+import ./tries { Tries }
 
 view Page() {
   <div class="page dark">
@@ -38,7 +39,10 @@ view Page() {
         <Planner/>
         <Tally/>
       </aside>
-      <Logbook/>
+      <div class="books">
+        <Logbook/>
+        <Tries/>
+      </div>
     </main>
   </div>
 }

@@ -28,6 +28,11 @@ pub live plan = plan_for(@job, @carried.0, @carried.1)
 pub live can_open_gate = @job.can_open_gate(@plan)
 pub live can_undo_start_over = saved.can_undo_start_over(@district)
 
+live book = saved.notebook_of(@district)
+
+// The plans that have been tried from this position. There are none unless a flush is due.
+pub live tries = @book.tried(@job)
+
 fn plan_for(job: Job, ball: Ball, barrels: Barrels) -> Plan {
   if job.stage() == :planning and saved.draft(job.district) is some(draft) { return draft }
   job.flushes.last()?.plan else Plan { ball, entrance: job.district.entrances[0], barrels }
@@ -38,7 +43,7 @@ pub fn visit(index: Int) {
   @district_index = index
 }
 
-fn choose(plan: Plan) { saved.keep_draft(@district, plan) }
+pub fn choose(plan: Plan) { saved.keep_draft(@district, plan) }
 
 pub fn choose_ball(ball: Ball) { choose(Plan { ..@plan, ball }) }
 pub fn store_water(barrels: Barrels) { choose(Plan { ..@plan, barrels }) }
@@ -76,6 +81,13 @@ task save_stars {
   restart on @jobs.map(job => job.stars())
 
   for job in @jobs { saved.record_stars(job) }
+}
+
+// A flush may end in any of those ways too, or come with what another tab or an earlier page saved.
+task note_flushes {
+  restart on @jobs.map(job => (job.plans(), job.finished()))
+
+  for job in @jobs { saved.note(job) }
 }
 
 // Without this, a move in this tab would save over the flushes that were made in another.

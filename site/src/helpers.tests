@@ -39,3 +39,28 @@ pub fn flush(tab: BrowserTab, barrels: Int) {
   tab.click("Open the gate")
   tab.click("Skip to the end")
 }
+
+// Flushes a plan that's written as in "Duchess A 65".
+pub fn play(tab: BrowserTab, plan: Str) {
+  [ball, gate, barrels] = plan.words().list() else panic("that isn't a plan")
+  tab.click(css(".balls input[aria-label^='{ball}']"))
+  tab.click("Gate {gate}")
+  flush(tab, barrels.to_int() else panic("that isn't a plan"))
+}
+
+// What's in the planner, written in the same way.
+pub fn planned(tab: BrowserTab) -> Text {
+  ball = ["Terrier", "Bulldog", "Duchess"].first_where(
+    name => tab.is_checked(css(".balls input[aria-label^='{name}']"))
+  )
+  gate = tab.texts(css(".gates .choice:has(:checked)"))[0].replace("Gate ", "")
+  "{ball else panic("no ball is chosen")} {gate} {tab.value("Water")}"
+}
+
+// What's trapped, what's spilled and the barrels used.
+pub fn figures(tab: BrowserTab) -> List<Text> { tab.texts(css(".tally strong")) }
+
+// Each try's ball, gate, ending, barrels, trapped and spilled.
+pub fn listed_tries(tab: BrowserTab) -> List<Text> {
+  tab.texts(css(".tries tbody :is(td, th)")).chunks(6).map(cells => cells.join(" "))
+}

@@ -1,12 +1,14 @@
 // A row for each flush that has finished in this district.
 import fields
-import extra/data_table { column }
+import extra/data_table { Column, column }
 import ./game
+import ./rules/flush { Plan }
 import ./rules/job { Job }
 import ./words
 
-data Entry {
+pub data Entry {
   number: Int,
+  plan: Plan,
   ball: Text,
   gate: Text,
   ending: Text,
@@ -15,27 +17,25 @@ data Entry {
   spilled: Int,
 }
 
-Entry is fields.Fields
+pub Entry is fields.Fields
 
-fn entries_of(job: Job) -> List<Entry> {
-  List.filled_by(job.finished(), index => {
-    (flush, haul) = (job.flushes[index], job.haul(index))
-    Entry {
-      number: index + 1,
-      ball: flush.plan.ball.title,
-      gate: words.gate_letter(job.district, flush.plan.entrance),
-      ending: "It {words.ending(flush)}.",
-      barrels: flush.plan.barrels,
-      trapped: haul.trapped,
-      spilled: haul.spilled,
-    }
-  })
+pub fn entry_of(job: Job, index: Int) -> Entry {
+  (flush, haul) = (job.flushes[index], job.haul(index))
+  Entry {
+    number: index + 1,
+    plan: flush.plan,
+    ball: flush.plan.ball.title,
+    gate: words.gate_letter(job.district, flush.plan.entrance),
+    ending: "It {words.ending(flush)}.",
+    barrels: flush.plan.barrels,
+    trapped: haul.trapped,
+    spilled: haul.spilled,
+  }
 }
 
-pub view Logbook() {
-  live entries = entries_of(game.job)
-  live columns = [
-    column("number", "Flush", sortable: false),
+// All that's told of a flush, apart from its number.
+pub fn facts() -> List<Column> {
+  [
     column("ball", "Ball", sortable: false),
     column("gate", "Gate", sortable: false),
     column("ending", "What happened", sortable: false),
@@ -43,6 +43,11 @@ pub view Logbook() {
     column("trapped", "Trapped", sortable: false, numeric: true),
     column("spilled", "Spilled", sortable: false, numeric: true),
   ]
+}
+
+pub view Logbook() {
+  live entries = List.filled_by(game.job.finished(), index => entry_of(game.job, index))
+  live columns = [column("number", "Flush", sortable: false)] + facts()
   live table = data_table.table(@entries, entry => "{entry.number}", @columns)
 
   if not @entries.is_empty() {

@@ -1,9 +1,8 @@
 import test_tabs { BrowserTab, becomes_true, css, wait }
-import ./helpers { color_at, flush, is_silt, open_game }
+import ./helpers { color_at, figures, flush, is_silt, open_game }
 
 with test_tabs
 
-fn figures(tab: BrowserTab) -> List<Text> { tab.texts(css(".tally strong")) }
 fn report(tab: BrowserTab) -> List<Text> { tab.texts(css(".account > *")) }
 
 // The tunnels have 18, 26 and 17 cells, at depths of 7, 7 and 2, and the drifts add 40 and 54.
@@ -124,7 +123,14 @@ test "watching to the end shows just what skipping does, and Undo brings back th
   skipped = tab.screen()
   expect skipped != before
   tab.click("Undo")
-  expect tab.screen() == before
+
+  // All that's new is what the notebook has learned.
+  noted = [
+    "Tried from here",
+    "Ball Gate What happened Barrels Trapped Spilled",
+    "[Duchess A 20] A It ran out of water after 25 feet. 20 0 1",
+  ]
+  expect tab.screen() == before + "\n" + noted.join("\n")
   tab.click("Open the gate")
   expect becomes_true(20s, () => tab.is_visible("Undo"))
   expect tab.screen() == skipped

@@ -3,6 +3,7 @@ import json { Json }
 import storage
 import ./rules/flush { Plan }
 import ./rules/job { District, Job }
+import ./rules/notebook { Notebook }
 
 type StarCount = Int where 0 <= it <= 3
 
@@ -136,6 +137,25 @@ pub fn draft(district: District) -> Plan? {
 
 pub fn keep_draft(district: District, plan: Plan) {
   @work.change(it => it.drafts[district.name] = plan)
+}
+
+// Each district's notebook, by its name. These have a slot of their own too, so that damage to them
+// costs no stars or flushes.
+data Shelf { notebooks: Map<Text, Notebook> = Map() }
+Shelf is Json
+
+fn Shelf.notebook(self, name: Str) -> Notebook { @notebooks.get(name) else Notebook {} }
+
+fn Shelf.note(edit self, job: Job) {
+  @notebooks.get_or_insert(job.district.name, Notebook {}).note(job)
+}
+
+live shelf = storage.slot("sewer-ball-notebooks", Shelf {})
+
+pub fn notebook_of(district: District) -> Notebook { @shelf.value.notebook(district.name) }
+
+pub fn note(job: Job) {
+  if job.finished() > 0 { @shelf.change(it => it.note(job)) }
 }
 
 // Someone who has asked their device for less motion starts with the camera still.

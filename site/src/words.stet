@@ -9,6 +9,11 @@ pub fn gate_letter(district: District, entrance: Int) -> Text {
   "{Char(u8('A' + index))}"
 }
 
+// A plan in brief, as in "Duchess A 65".
+pub fn plan_name(district: District, plan: Plan) -> Text {
+  "{plan.ball.title} {gate_letter(district, plan.entrance)} {plan.barrels}"
+}
+
 pub data Forecast { words: Text, is_warning: Bool = true }
 
 pub fn forecast(job: Job, plan: Plan) -> Forecast {

@@ -23,6 +23,14 @@ pub fn forked(main: Bore, drain: Bore, depth: Int = 0, drain_depth: Int = 0) -> 
   ])
 }
 
-pub fn terrier(entrance: Int, barrels: Barrels) -> Plan { Plan { ball: :terrier, entrance, barrels } }
-pub fn bulldog(entrance: Int, barrels: Barrels) -> Plan { Plan { ball: :bulldog, entrance, barrels } }
-pub fn duchess(entrance: Int, barrels: Barrels) -> Plan { Plan { ball: :duchess, entrance, barrels } }
+pub fn terrier(entrance: Int, barrels: Barrels) -> Plan {
+  Plan { ball: :terrier, entrance, barrels }
+}
+
+pub fn bulldog(entrance: Int, barrels: Barrels) -> Plan {
+  Plan { ball: :bulldog, entrance, barrels }
+}
+
+pub fn duchess(entrance: Int, barrels: Barrels) -> Plan {
+  Plan { ball: :duchess, entrance, barrels }
+}
