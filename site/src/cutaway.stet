@@ -63,7 +63,8 @@ fn paint(canvas: HTMLCanvasElement, scenery: HTMLCanvasElement, motion: Motion) 
 
   // The signs stay about the same size on the screen, as far as there's room for them.
   pixels_per_inch = F64(max(canvas.client_width, 1)) / layout.width * @camera.zoom
-  scene.draw(pen, game.job, game.plan, motion, game.part_tick, min(12.5 / pixels_per_inch, 25.0))
+  letter_size = min(12.5 / pixels_per_inch, 25.0)
+  scene.draw(pen, game.job, game.plan, game.tried, motion, game.part_tick, letter_size)
 }
 
 fn fit_to_screen(canvas: HTMLCanvasElement) {

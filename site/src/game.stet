@@ -33,6 +33,9 @@ live book = saved.notebook_of(@district)
 // The plans that have been tried from this position. There are none unless a flush is due.
 pub live tries = @book.tried(@job)
 
+// What came of the plan that's in the planner, if it's one of those.
+pub live tried: Job? = if @tries.has(@plan) { @job.after(@plan) } else { none }
+
 fn plan_for(job: Job, ball: Ball, barrels: Barrels) -> Plan {
   if job.stage() == :planning and saved.draft(job.district) is some(draft) { return draft }
   job.flushes.last()?.plan else Plan { ball, entrance: job.district.entrances[0], barrels }

@@ -5,7 +5,11 @@ import ./rules/flush { least_barrels, most_barrels }
 import ./words
 
 pub view Planner() {
-  live forecast = words.forecast(game.job, game.plan)
+  live forecast = if game.tried is some(job) {
+    words.recollection(job)
+  } else {
+    words.forecast(game.job, game.plan)
+  }
 
   <fieldset class="planner" aria-label="Plan a flush" disabled={game.stage != :planning}>
     <fieldset class="balls">

@@ -1,16 +1,17 @@
 import test_tabs { css }
-import ./helpers { color_at, flush, is_ball, is_water, open_game, press_picture }
+import ./picture/layout { Point }
+import ./helpers { color_at, colors_now, flush, is_ball, is_water, open_game, play, press_picture }
 
 with test_tabs
 
 test "the forecast follows the ball and the entrance" {
   tab = open_game()
   tab.click("Pudding Row")
-  expect tab.is_visible("As the silt lies, it wedges at the narrows.")
+  expect tab.is_visible("As the silt lies, it wedges at the narrows, if the water lasts.")
   tab.click("Terrier, 32 inches")
-  expect tab.is_visible("As the silt lies, it heads for the bakery!")
+  expect tab.is_visible("As the silt lies, it heads for the bakery, if the water lasts!")
   tab.click("Bulldog, 44 inches")
-  expect tab.is_visible("As the silt lies, it heads for the trap.")
+  expect tab.is_visible("As the silt lies, it heads for the trap, if the water lasts.")
   tab.click("Duchess, 56 inches")
   tab.click("Gate B")
   expect tab.is_visible("The Duchess is too big for gate B.")
@@ -57,10 +58,10 @@ test "the ball waits at the chosen entrance, which can't be changed during a flu
 test "the forecast and the drawn route go by the silt that the last flush left" {
   tab = open_game()
   tab.click("Sexton's Close")
-  expect tab.is_visible("As the silt lies, it heads for the crypt!")
+  expect tab.is_visible("As the silt lies, it heads for the crypt, if the water lasts!")
   expect color_at(tab, 1045.0, 398.0).g != 0xf0
   flush(tab, 40)
-  expect tab.is_visible("As the silt lies, it heads for the trap.")
+  expect tab.is_visible("As the silt lies, it heads for the trap, if the water lasts.")
   expect color_at(tab, 1045.0, 398.0).g == 0xf0
 }
 
@@ -118,4 +119,36 @@ test "a tap on a cistern chooses its gate, but a scroll that starts there or a r
   tab.finger_down(css("canvas"), 210.0, 30.0)
   tab.finger_up()
   expect tab.is_checked("Gate C")
+}
+
+test "a tried plan's forecast tells what happened, and an untried one's gives nothing away" {
+  tab = open_game()
+  expect tab.is_visible("As the silt lies, it heads for the trap, if the water lasts.")
+  for plan in ["Terrier A 55", "Duchess A 65"] {
+    play(tab, plan)
+    tab.click("Undo")
+  }
+
+  expect tab.texts(css(".forecast:not(.bad)"))
+    == ["Tried: it reached the trap. It trapped 334 and spilled 12."]
+  tab.click("Terrier A 55")
+  expect tab.texts(css(".forecast.bad"))
+    == ["Tried: it ran out of water after 38 feet. It trapped 1 and spilled 14."]
+  tab.type("Water", "60")
+  expect tab.is_visible("As the silt lies, it heads for the wine cellar, if the water lasts!")
+
+  // The same plan is untried from the next position.
+  flush(tab, 55)
+  expect tab.texts(css(".forecast"))[0].starts_with("As the silt lies")
+}
+
+// 38 feet is five cells past the fork, where the floor is at 369.
+test "a tried plan's dotted line follows the ball, and ends where it stopped" {
+  tab = open_game()
+  patch = List.filled_by(60, step => Point { x: 610.0 + F64(step), y: 351.0 })
+  play(tab, "Terrier A 55")
+  tab.click("Undo")
+  expect color_at(tab, 802.0, 570.0).r != 0xff and colors_now(tab, patch).any(it => it.r == 0xff)
+  tab.type("Water", "60")
+  expect color_at(tab, 802.0, 570.0).r == 0xff and colors_now(tab, patch).all(it => it.r != 0xff)
 }

@@ -16,6 +16,15 @@ pub fn plan_name(district: District, plan: Plan) -> Text {
 
 pub data Forecast { words: Text, is_warning: Bool = true }
 
+// `job` is as the tried plan left it.
+pub fn recollection(job: Job) -> Forecast {
+  flush = job.flushes.last() else panic("nothing was tried")
+  Forecast {
+    words: "Tried: it {ending(flush)}. {latest_haul(job)}",
+    is_warning: not flush.has_reached_trap() and job.stage() != :won,
+  }
+}
+
 pub fn forecast(job: Job, plan: Plan) -> Forecast {
   sewer = job.district.sewer
   last = sewer.likely_route(plan.entrance, plan.ball, job.silt()).last() else {
@@ -23,10 +32,16 @@ pub fn forecast(job: Job, plan: Plan) -> Forecast {
     return Forecast { words: "The {plan.ball.title} is too big for gate {letter}." }
   }
 
-  match sewer.junctions[last.to].site {
-    :trap => Forecast { words: "As the silt lies, it heads for the trap.", is_warning: false }
-    :spill(place) => Forecast { words: "As the silt lies, it heads for the {place.title}!" }
-    :joint => Forecast { words: "As the silt lies, it wedges at the narrows." }
+  site = sewer.junctions[last.to].site
+  (fate, stop) = match site {
+    :trap => ("heads for the trap", ".")
+    :spill(place) => ("heads for the {place.title}", "!")
+    :joint => ("wedges at the narrows", ".")
+  }
+
+  Forecast {
+    words: "As the silt lies, it {fate}, if the water lasts{stop}",
+    is_warning: site != :trap,
   }
 }
 
@@ -68,7 +83,6 @@ pub fn account(job: Job) -> Text {
   flush = job.flushes.last()
     else return "Choose a ball, an entrance and how much water to store, and then open the gate. Chase the silt into the trap, and keep it out of everywhere else."
 
-  haul = job.haul(job.flushes.size - 1)
   spare = flush.spare / cups_per_barrel
   leftover = if spare == 0 {
     ""
@@ -76,7 +90,12 @@ pub fn account(job: Job) -> Text {
     ", with {spare.with_noun("barrel", "barrels")} still behind it"
   }
 
-  "The {flush.plan.ball.title} {ending(flush)}{leftover}. It trapped {haul.trapped} and spilled {haul.spilled}."
+  "The {flush.plan.ball.title} {ending(flush)}{leftover}. {latest_haul(job)}"
+}
+
+fn latest_haul(job: Job) -> Text {
+  haul = job.haul(job.flushes.size - 1)
+  "It trapped {haul.trapped} and spilled {haul.spilled}."
 }
 
 pub fn ending(flush: Flush) -> Text {

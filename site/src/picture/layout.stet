@@ -39,8 +39,11 @@ pub fn Course.at(self, along: F64, lift: F64) -> Point {
 }
 
 // A line from end to end, `lift` inches off the floor.
-pub fn Course.line(self, lift: F64) -> List<Point> {
-  List.filled_by(41, step => @at(@cells * F64(step) / 40.0, lift))
+pub fn Course.line(self, lift: F64) -> List<Point> { @line_to(@cells, lift) }
+
+// As much of that line as lies in the first `along` cells.
+pub fn Course.line_to(self, along: F64, lift: F64) -> List<Point> {
+  List.filled_by(41, step => @at(along * F64(step) / 40.0, lift))
 }
 
 // The room at a junction where the sewer ends. The trap's has a deep pit.

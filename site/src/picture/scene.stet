@@ -12,8 +12,17 @@ import ./route
 import ./signs
 import ./water
 
-// `part_tick` is how far the running flush is toward its next tick, from 0 to 1.
-pub fn draw(pen: Pen, job: Job, plan: Plan, motion: Motion, part_tick: F64, letter_size: F64) {
+// `tried` is the job as the plan left it, if it has been tried here. `part_tick` is how far the
+// running flush is toward its next tick, from 0 to 1.
+pub fn draw(
+  pen: Pen,
+  job: Job,
+  plan: Plan,
+  tried: Job?,
+  motion: Motion,
+  part_tick: F64,
+  letter_size: F64,
+) {
   sewer = job.district.sewer
   running = job.running()
   draw_gates(pen, job, plan)
@@ -23,7 +32,13 @@ pub fn draw(pen: Pen, job: Job, plan: Plan, motion: Motion, part_tick: F64, lett
   mud.draw_rooms(pen, job.district, job.silt())
   if job.stage() == :planning {
     route.draw_stops(pen, job)
-    route.draw_forecast(pen, job, plan)
+    way = if tried?.flushes.last() is some(flush) {
+      route.taken(flush)
+    } else {
+      route.likely(job, plan)
+    }
+
+    route.draw(pen, way)
   }
 
   globe.draw(pen, motion.ball, F64(plan.ball.inches) / 2.0, motion.spin)

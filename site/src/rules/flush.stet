@@ -92,6 +92,10 @@ pub fn Flush.is_over(self) -> Bool {
   @water() == 0
 }
 
+pub fn Flush.has_reached_trap(self) -> Bool {
+  @ending == :came_out and @sewer.junctions[@tunnel.to].site == :trap
+}
+
 // The cell that's just in front of the ball.
 pub fn Flush.cell(self) -> Int {
   claim @tunnel.first_cell <= result < @tunnel.end_cell()
