@@ -130,7 +130,11 @@ test "watching to the end shows just what skipping does, and Undo brings back th
     "Ball Gate What happened Barrels Trapped Spilled",
     "[Duchess A 20] A It ran out of water after 25 feet. 20 0 1",
   ]
-  expect tab.screen() == before + "\n" + noted.join("\n")
+  retold = before.replace(
+    "As the silt lies, it heads for the trap, if the water lasts.",
+    "Tried: it ran out of water after 25 feet. It trapped 0 and spilled 1.",
+  )
+  expect tab.screen() == retold + "\n" + noted.join("\n")
   tab.click("Open the gate")
   expect becomes_true(20s, () => tab.is_visible("Undo"))
   expect tab.screen() == skipped
