@@ -72,7 +72,7 @@ aside hgroup p { font-size: 0.93rem; line-height: 1.4 }
 .good { color: var(--good) }
 .bad { color: var(--bad) }
 
-aside section, .planner, .strip {
+aside section, .planner, .strip, .best {
   display: grid;
   margin: 0;
   gap: 10px;
@@ -164,6 +164,10 @@ aside section, .planner, .strip {
 .books { display: grid; grid-template-columns: minmax(0, 1fr); gap: 16px }
 .books h3 { margin: 0; font: 700 1.1rem / 1.3 var(--font-heading) }
 .tries { max-height: 17rem }
+
+.best { display: flex; flex-wrap: wrap; align-items: center; justify-content: space-between }
+.best p { margin: 2px 0 0; font-size: 0.93rem }
+.restore { display: grid; gap: 2px }
 
 .help { width: min(40rem, 94vw); max-width: none }
 .help dl { display: grid; grid-template-columns: auto 1fr; gap: 10px 16px }

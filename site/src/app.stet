@@ -1,5 +1,6 @@
 // The page's frame. The rules are in rules/, the drawing is in picture/, and game.stet has the
 // state.
+import ./best { BestJob }
 import ./cutaway { Cutaway }
 import ./game
 import ./gauges { Gauges }
@@ -42,6 +43,7 @@ view Page() {
       <div class="books">
         <Logbook/>
         <Tries/>
+        <BestJob/>
       </div>
     </main>
   </div>

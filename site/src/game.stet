@@ -29,6 +29,7 @@ pub live can_open_gate = @job.can_open_gate(@plan)
 pub live can_undo_start_over = saved.can_undo_start_over(@district)
 
 live book = saved.notebook_of(@district)
+pub live best_job = @book.best_job(@district)
 
 // The plans that have been tried from this position. There are none unless a flush is due.
 pub live tries = @book.tried(@job)
@@ -76,6 +77,11 @@ pub fn start_over() {
 
 pub fn undo_start_over() {
   saved.undo_start_over(@district)
+  @jobs[@district_index] = Job.replay(@district, saved.plans(@district))
+}
+
+pub fn bring_back_best_job() {
+  saved.bring_back(@best_job else return)
   @jobs[@district_index] = Job.replay(@district, saved.plans(@district))
 }
 

@@ -64,3 +64,9 @@ pub fn figures(tab: BrowserTab) -> List<Text> { tab.texts(css(".tally strong")) 
 pub fn listed_tries(tab: BrowserTab) -> List<Text> {
   tab.texts(css(".tries tbody :is(td, th)")).chunks(6).map(cells => cells.join(" "))
 }
+
+// The best job's stars, plans and figures, or nothing if there isn't one.
+pub fn best_job(tab: BrowserTab) -> List<Text> {
+  if tab.count(css(".best")) == 0 { return [] }
+  ["{tab.count(css(".best .lit"))}"] + tab.texts(css(".best p"))
+}

@@ -97,6 +97,11 @@ fn Work.undo_start_over(edit self, name: Str) {
   if draft is some(plan) { @drafts[name] = plan } else { _ = @drafts.swap_remove(name) }
 }
 
+// Another tab may just have opened the gate, and its flush mustn't be replaced.
+fn Work.bring_back(edit self, name: Str, plans: [Plan]) {
+  if @flushes.get(name)?.is_empty() else true { @keep_flushes(name, plans) }
+}
+
 // Start over and then Undo start over puts back the district's flushes and plan, whatever plan was
 // chosen in between. A claim can't make a call that edits, so this plays the moves and is proved to
 // return true. The page never calls it.
@@ -128,6 +133,10 @@ pub fn start_over(district: District, first: Plan) {
 pub fn can_undo_start_over(district: District) -> Bool { @work.value.cleared.has(district.name) }
 
 pub fn undo_start_over(district: District) { @work.change(it => it.undo_start_over(district.name)) }
+
+pub fn bring_back(job: Job) {
+  @work.change(it => it.bring_back(job.district.name, job.plans()))
+}
 
 // Another version of the page may have saved one for a gate that isn't there.
 pub fn draft(district: District) -> Plan? {

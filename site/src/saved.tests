@@ -201,3 +201,11 @@ test "two tabs that start over at once, or undo that at once, lose nothing" {
   expect shared_work.flushes.get("Mudlark Lane") == [plan, plan]
   expect shared_work.drafts.is_empty() and shared_work.cleared.is_empty()
 }
+
+test "a best job that's brought back as another tab opens the gate leaves that flush alone" {
+  var shared_work = Work {}
+  shared_work.keep_flushes("Mudlark Lane", [Plan { ball: :duchess, entrance: 0, barrels: 10 }])
+  before = shared_work
+  shared_work.bring_back("Mudlark Lane", [Plan { ball: :duchess, entrance: 0, barrels: 65 }])
+  expect shared_work == before
+}

@@ -1,4 +1,5 @@
 import ./districts { districts }
+import ./flush { Barrels }
 import ./samples { bulldog, duchess, terrier }
 
 fn notebook_of(district: Int, jobs: [List<Plan>]) -> Notebook {
@@ -39,4 +40,40 @@ test "a damaged notebook lists each try once, and none that can't be played" {
   plans = [terrier(99, 10), terrier(0, 10), duchess(1, 10), terrier(0, 10), terrier(-1, 10)]
   book = Notebook { tries: plans.map(plan => Try { position: [], plan }) }
   expect book.tried(Job(districts[1])) == [terrier(0, 10)]
+}
+
+fn best_of(district: Int, jobs: [List<Plan>]) -> List<Plan>? {
+  notebook_of(district, jobs).best_job(districts[district])?.plans()
+}
+
+fn score(district: Int, plans: [Plan]) -> (Int, Int, Int) {
+  job = Job.replay(districts[district], plans)
+  (job.stars(), job.barrels_used(), job.spilled())
+}
+
+fn pudding(first: Barrels, second: Barrels) -> List<Plan> {
+  [duchess(0, first), bulldog(1, second)]
+}
+
+test "more stars beat fewer barrels, which beat less spilled, whichever came first" {
+  ranked = [pudding(25, 45), pudding(30, 40), pudding(25, 50), pudding(30, 50), pudding(35, 40)]
+  expect ranked.map(plans => score(1, plans))
+    == [(3, 70, 2), (3, 70, 6), (3, 75, 2), (3, 80, 6), (2, 75, 16)]
+  (first, second) = (each(0..5), each(0..5))
+  expect best_of(1, [ranked[first], ranked[second]]) == ranked[min(first, second)]
+}
+
+test "a tie keeps the earlier job" {
+  one: List<Plan> = [duchess(0, 30), duchess(0, 60)]
+  other: List<Plan> = [duchess(0, 35), duchess(0, 55)]
+  expect score(0, one) == (2, 90, 2) and score(0, other) == (2, 90, 2)
+  expect best_of(0, [one, other]) == one and best_of(0, [other, one]) == other
+}
+
+test "only a win is a best job, and any win replaces a damaged one" {
+  expect best_of(0, [[duchess(0, 10)], [duchess(0, 10), duchess(0, 10), duchess(0, 10)]]) is none
+  var book = Notebook { best: [duchess(7, 65), duchess(0, 10)] }
+  expect book.best_job(districts[0]) is none
+  book.note(Job.replay(districts[0], [duchess(0, 100)]))
+  expect book.best == [duchess(0, 100)]
 }
