@@ -93,8 +93,9 @@ task save_stars {
 }
 
 // A flush may end in any of those ways too, or come with what another tab or an earlier page saved.
+// It's noted again if a notebook loses it, to damage or to two tabs that save at the same moment.
 task note_flushes {
-  restart on @jobs.map(job => (job.plans(), job.finished()))
+  restart on @jobs.map(job => (job.plans(), job.finished())), districts.map(saved.notebook_of)
 
   for job in @jobs { saved.note(job) }
 }

@@ -163,8 +163,20 @@ live shelf = storage.slot("sewer-ball-notebooks", Shelf {})
 
 pub fn notebook_of(district: District) -> Notebook { @shelf.value.notebook(district.name) }
 
+// Every tab notes what it sees, so this saves only when there's something new.
 pub fn note(job: Job) {
-  if job.finished() > 0 { @shelf.change(it => it.note(job)) }
+  var noted = notebook_of(job.district)
+  noted.note(job)
+  if noted != notebook_of(job.district) { @shelf.change(it => it.note(job)) }
+}
+
+// Notes that couldn't be saved get another chance at each move, as the flushes do.
+task catch_up {
+  restart on @work.value
+
+  if @shelf.has_failed {
+    @shelf.change(_ => {})
+  }
 }
 
 // Someone who has asked their device for less motion starts with the camera still.

@@ -1,5 +1,5 @@
 import test_tabs { BrowserTab, css, wait }
-import ./helpers { flush, open_game }
+import ./helpers { best_job, figures, flush, listed_tries, open_game }
 
 with test_tabs
 
@@ -208,4 +208,109 @@ test "a best job that's brought back as another tab opens the gate leaves that f
   before = shared_work
   shared_work.bring_back("Mudlark Lane", [Plan { ball: :duchess, entrance: 0, barrels: 65 }])
   expect shared_work == before
+}
+
+const notebooks = "sewer-ball-notebooks"
+
+test "the flushes that the page saved before it had a notebook count as tries and a best job" {
+  tab = open_game()
+  plan = `{"ball":"duchess","entrance":0,"barrels":60}`
+  tab.store(:local, "sewer-ball-progress", `{"best":{"Sexton's Close":3}}`, is_heard: false)
+  tab.store(
+    :local,
+    "sewer-ball-work",
+    `{"flushes":{"Sexton's Close":[` + "{plan},{plan}" + `]},"drafts":{},"cleared":{}}`,
+    is_heard: false,
+  )
+  tab.reload()
+  tab.click("Sexton's Close")
+  best: List<Text> = [
+    "1",
+    "Duchess A 60, Duchess A 60",
+    "Trapped 362, spilled 330, used 120 barrels",
+  ]
+  expect stars_in_nav(tab) == [0, 0, 0, 0, 3, 0] and best_job(tab) == best
+  tab.click("Start over")
+  expect stars_in_nav(tab) == [0, 0, 0, 0, 3, 0] and best_job(tab) == best
+  expect listed_tries(tab) == ["Duchess A It ran out of water after 66 feet. 60 1 330"]
+}
+
+const damaged_notebooks: List<Text> = [
+  `{"notebooks":{"Mudlark La`,
+  `{"notebooks":{"Mudlark Lane":{"tries":[{"position":[],"plan":{"ball":"poodle"}}]}}}`,
+  `{"notebooks":{"Mudlark Lane":{"best":[{"ball":"terrier","entrance":9,"barrels":10}],`
+    + `"tries":[{"position":[],"plan":{"ball":"terrier","entrance":9,"barrels":10}}]}}}`,
+]
+
+test "a damaged notebook costs no stars or flushes, and begins again from the logbook" {
+  set_time_limit(120s)
+  tab = open_game()
+  flush(tab, 65)
+  tab.store(:local, notebooks, damaged_notebooks[each(0..3)])
+  if each(false, true) { tab.reload() }
+  tab.click("Mudlark Lane")
+  expect stars_in_nav(tab) == [3, 0, 0, 0, 0, 0] and figures(tab) == ["334", "12", "65"]
+  tab.click("Undo")
+  expect listed_tries(tab) == ["Duchess A It reached the trap. 65 334 12"]
+  expect best_job(tab) == ["3", "Duchess A 65", "Trapped 334, spilled 12, used 65 barrels"]
+}
+
+test "damaged flushes cost no tries or best job" {
+  tab = open_game()
+  flush(tab, 65)
+  tab.store(:local, "sewer-ball-work", "[")
+  tab.reload()
+  tab.click("Mudlark Lane")
+  expect listed_tries(tab).size == 1
+  tab.click("Bring back best job")
+  expect figures(tab) == ["334", "12", "65"]
+}
+
+test "the notebook works while nothing can be saved, and the next save catches up" {
+  tab = open_game()
+  tab.set_storage_full(true)
+  for barrels in [10, 65] {
+    flush(tab, barrels)
+    tab.click("Undo")
+  }
+
+  tab.click("Bring back best job")
+  expect figures(tab) == ["334", "12", "65"]
+  tab.click("Undo")
+  (listed, best) = (listed_tries(tab), best_job(tab))
+  expect listed.size == 2 and best[0] == "3"
+  tab.set_storage_full(false)
+  tab.type("Water", "20")
+  tab.reload()
+  tab.click("Mudlark Lane")
+  expect listed_tries(tab) == listed and best_job(tab) == best
+}
+
+// A slot that has failed to save doesn't take another tab's value, or save over it, until a reload.
+test "a tab that couldn't save keeps its tries on show, and doesn't erase another tab's" {
+  (first, second) = (open_game(), open_game())
+  first.set_storage_full(true)
+  flush(first, 10)
+  first.click("Undo")
+  first.set_storage_full(false)
+  flush(second, 15)
+  second.click("Undo")
+  flush(first, 20)
+  first.click("Undo")
+  expect listed_tries(first).size == 2
+  expect first.is_visible("Your changes couldn't be saved on this device.")
+  second.reload()
+  expect listed_tries(second) == ["Duchess A It ran out of water after 16 feet. 15 0 0"]
+}
+
+test "two tabs that flush at once in different districts both keep their tries" {
+  (first, second) = (open_game(), open_game())
+  second.click("Pudding Row")
+  for tab in [first, second] { tab.type("Water", "10") }
+  for tab in [first, second] { tab.click("Open the gate") }
+  wait(10s)
+  for tab in [first, second] { tab.click("Undo") }
+  first.click("Pudding Row")
+  second.click("Mudlark Lane")
+  expect listed_tries(first).size == 1 and listed_tries(second).size == 1
 }
