@@ -1,7 +1,7 @@
 // The three choices that make a plan.
 import ./game
 import ./rules/ball { Ball }
-import ./rules/flush { least_barrels, most_barrels }
+import ./rules/flush { barrels_per_notch, least_barrels, most_barrels }
 import ./words
 
 pub view Planner() {
@@ -27,7 +27,7 @@ pub view Planner() {
         aria-label="Water"
         min={least_barrels}
         max={most_barrels}
-        step="5"
+        step={barrels_per_notch}
         value={game.plan.barrels}
         on.input={game.store_water(value)}
       />

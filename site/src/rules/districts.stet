@@ -1,6 +1,7 @@
 // The town's districts, from the easiest to the hardest. Each is laid out in a space 1200 inches
 // wide and 720 high, with the street near the top. A junction's `y` is that of its floor.
 // Retuning one changes the jobs that players have saved there, and districts.tests says so.
+import ./flush { Plan }
 import ./job { Contract, District }
 import ./sewer { Junction }
 import ./survey { Reach, survey }
@@ -36,6 +37,9 @@ fn mudlark_lane() -> District {
     silt,
     entrances: [0],
     contract: Contract { flushes: 3, quota: 300, spill_limit: 20, water_limit: 70 },
+    foremans_job: [
+      Plan { ball: :duchess, entrance: 0, barrels: 65 },
+    ],
   }
 }
 
@@ -63,6 +67,10 @@ fn pudding_row() -> District {
     silt,
     entrances: [0, 1],
     contract: Contract { flushes: 3, quota: 280, spill_limit: 15, water_limit: 80 },
+    foremans_job: [
+      Plan { ball: :duchess, entrance: 0, barrels: 25 },
+      Plan { ball: :bulldog, entrance: 1, barrels: 40 },
+    ],
   }
 }
 
@@ -95,6 +103,10 @@ fn tanners_loop() -> District {
     silt,
     entrances: [0, 2],
     contract: Contract { flushes: 3, quota: 600, spill_limit: 15, water_limit: 130 },
+    foremans_job: [
+      Plan { ball: :terrier, entrance: 0, barrels: 55 },
+      Plan { ball: :duchess, entrance: 0, barrels: 70 },
+    ],
   }
 }
 
@@ -126,6 +138,11 @@ fn bath_street() -> District {
     silt,
     entrances: [0, 1, 4],
     contract: Contract { flushes: 3, quota: 590, spill_limit: 40, water_limit: 135 },
+    foremans_job: [
+      Plan { ball: :terrier, entrance: 0, barrels: 55 },
+      Plan { ball: :bulldog, entrance: 1, barrels: 45 },
+      Plan { ball: :duchess, entrance: 4, barrels: 25 },
+    ],
   }
 }
 
@@ -153,6 +170,10 @@ fn sextons_close() -> District {
     silt,
     entrances: [0],
     contract: Contract { flushes: 3, quota: 350, spill_limit: 20, water_limit: 115 },
+    foremans_job: [
+      Plan { ball: :duchess, entrance: 0, barrels: 40 },
+      Plan { ball: :duchess, entrance: 0, barrels: 60 },
+    ],
   }
 }
 
@@ -189,5 +210,11 @@ fn grand_collector() -> District {
     silt,
     entrances: [0, 2, 3],
     contract: Contract { flushes: 4, quota: 600, spill_limit: 65, water_limit: 180 },
+    foremans_job: [
+      Plan { ball: :duchess, entrance: 0, barrels: 35 },
+      Plan { ball: :bulldog, entrance: 3, barrels: 25 },
+      Plan { ball: :bulldog, entrance: 0, barrels: 75 },
+      Plan { ball: :bulldog, entrance: 3, barrels: 30 },
+    ],
   }
 }

@@ -9,6 +9,7 @@ part proofs/flush
 
 pub const least_barrels = 10
 pub const most_barrels = 100
+pub const barrels_per_notch = 5
 pub const cups_per_barrel = 500
 pub const steps_per_cell = 100
 pub const top_speed = 45

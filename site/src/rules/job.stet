@@ -8,7 +8,7 @@ part proofs/job
 // Trapping the quota wins a star, and keeping within each of the two limits wins another.
 pub data Contract { flushes: Int, quota: Int, spill_limit: Int, water_limit: Int }
 
-// `entrances` are the junctions that have a gate.
+// `entrances` are the junctions that have a gate, and `foremans_job` is one way to win three stars.
 pub data District {
   name: Text,
   story: Text,
@@ -16,6 +16,7 @@ pub data District {
   silt: Silt,
   entrances: List<Int>,
   contract: Contract,
+  foremans_job: List<Plan> = [],
 }
 
 // Plans are put in order by ball, smallest first, and then by gate and by barrels.
@@ -74,6 +75,13 @@ pub fn Job.after(self, plan: Plan) -> Job {
   later.open_gate(plan)
   later.finish_flush()
   later
+}
+
+// The job as it was before its latest `count` flushes.
+pub fn Job.rewound(self, count: Int) -> Job {
+  var earlier = self
+  for _ in 0..count { earlier.undo() }
+  earlier
 }
 
 pub fn Job.plans(self) -> List<Plan> { @flushes.map(flush => flush.plan) }
