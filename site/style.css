@@ -124,6 +124,12 @@ aside section, .planner, .strip, .best {
 .planner:disabled > :not(button) { pointer-events: none }
 .planner > button { width: 100%; min-height: 42px; font-size: 1.05rem }
 
+/* It keeps its room during a flush, so that the contract under it stays put. */
+.foreman { min-height: 36px }
+.foreman .row { --gap: 6px }
+.foreman p { margin: 0; color: var(--brass); font: italic 1.05rem / 1.3 var(--font-heading) }
+.foreman p:not(:empty) { margin-top: 8px }
+
 .strip { align-items: center; min-height: 80px; padding-block: 10px; outline: none }
 .gauges { display: flex; flex-wrap: wrap; align-items: center; gap: 8px 20px }
 .motion { width: 6.5rem; font: 700 1.4rem var(--font-heading) }

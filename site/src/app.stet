@@ -2,6 +2,7 @@
 // state.
 import ./best { BestJob }
 import ./cutaway { Cutaway }
+import ./foreman { Foreman }
 import ./game
 import ./gauges { Gauges }
 import ./help { Help }
@@ -38,6 +39,7 @@ view Page() {
           <p>{game.district.story}</p>
         </hgroup>
         <Planner/>
+        <Foreman/>
         <Tally/>
       </aside>
       <div class="books">

@@ -1,5 +1,6 @@
 // What the page says about plans and flushes.
 import ./rules/flush { Flush, Plan, cups_per_barrel, steps_per_cell }
+import ./rules/foreman { Advice }
 import ./rules/job { District, Job }
 import ./rules/sewer { cell_inches }
 
@@ -42,6 +43,17 @@ pub fn forecast(job: Job, plan: Plan) -> Forecast {
   Forecast {
     words: "As the silt lies, it {fate}, if the water lasts{stop}",
     is_warning: site != :trap,
+  }
+}
+
+// The foreman keeps the barrels to himself until he's asked for them.
+pub fn advice(district: District, said: Advice, tells_water: Bool) -> Text {
+  match said {
+    :flush(plan) => {
+      water = if tells_water { ", with {plan.barrels} barrels" } else { "" }
+      "“Send the {plan.ball.title} in at gate {gate_letter(district, plan.entrance)}{water}.”"
+    }
+    :take_back(count) => "“Take back {count.with_noun("flush", "flushes")}, and ask me again.”"
   }
 }
 
