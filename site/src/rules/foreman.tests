@@ -1,7 +1,9 @@
 import ./districts { districts }
 import ./flush { Barrels }
 import ./job { Contract }
-import ./samples { bulldog, duchess, forked, terrier }
+import ./samples { bulldog, duchess, terrier }
+import ./sewer { Junction, Site }
+import ./survey { Reach, survey }
 
 fn advice_after(district: Int, plans: [Plan]) -> Advice {
   advise(Job.replay(districts[district], plans))
@@ -110,10 +112,37 @@ test "from any position he says what the plain rules do, and that ends in three 
   expect obey(job).stars() == 3
 }
 
-// Here nearly any flush wins, so the order of his preferences decides.
-test "he prefers fewer barrels, then less spilled, and then the tries' order" {
-  (sewer, silt) = forked(:wide, :narrow, depth: 8, drain_depth: 5)
-  contract = Contract { flushes: 1, quota: each(1, 20, 60, 70), spill_limit: 999, water_limit: 999 }
-  district = District { ..districts[0], sewer, silt, entrances: each([0, 1], [1, 0]), contract }
+fn lenient(quota: Int) -> Contract {
+  Contract { flushes: 1, quota, spill_limit: 999, water_limit: 999 }
+}
+
+// With so low a quota many flushes win.
+test "he prefers fewer barrels" {
+  district = District { ..districts[each(0..districts.size)], contract: lenient(each(1, 20, 100)) }
   expect advise(Job(district)) == model_advice(district, [])
+}
+
+// Two gates are each a few feet from the trap, and the first is junction 1. On the way from there,
+// silt leaks into the cellar if there's a drain.
+fn twin_gates(has_drain: Bool) -> Job {
+  var reaches: List<Reach> = [
+    Reach { from: 0, to: 3, bore: :wide, depth: 5 },
+    Reach { from: 1, to: 2, bore: :wide, depth: 5 },
+    Reach { from: 2, to: 3, bore: :wide },
+  ]
+
+  if has_drain { reaches.push(Reach { from: 2, to: 4, bore: :narrow }) }
+  sites = [(0, Site.joint), (0, :joint), (40, :joint), (60, :trap), (60, :spill(:cellar))]
+  (sewer, silt) = survey(sites.map(((x, site)) => Junction { x, y: 0, site }), reaches)
+  Job(District { ..districts[0], sewer, silt, entrances: [1, 0], contract: lenient(1) })
+}
+
+test "with the same water he picks the least spilled, and then the smallest ball and first gate" {
+  (tight, leaky) = (twin_gates(false), twin_gates(true))
+  for plan in [terrier(1, 10), terrier(0, 10), duchess(1, 10)] {
+    expect tight.after(plan).stars() == 3 and leaky.after(plan).stars() == 3
+  }
+
+  expect advise(tight) == :flush(terrier(1, 10))
+  expect leaky.after(terrier(1, 10)).spilled() > 0 and advise(leaky) == :flush(terrier(0, 10))
 }
