@@ -167,9 +167,28 @@ aside section, .planner, .strip, .best {
 .spill { font-size: 0.87rem }
 .census { font-size: 0.78rem; font-variant-numeric: tabular-nums }
 
-.books { display: grid; grid-template-columns: minmax(0, 1fr); gap: 16px }
+.books { display: grid; grid-template-columns: minmax(0, 1fr); gap: 16px; container-type: inline-size; isolation: isolate }
 .books h3 { margin: 0; font: 700 1.1rem / 1.3 var(--font-heading) }
+
+/* The box ends partway through a row, which shows that it scrolls. */
 .tries { max-height: 17rem }
+
+/* Where the logbook and the tries are narrow, what happened goes on a second line of each row. */
+@container (width < 600px) {
+  .books :is(table, tbody) { display: block }
+  .books thead { display: block; position: sticky; top: 0; z-index: 1; background: #161212 }
+  .books tr { display: grid; grid-template-columns: var(--columns); border-bottom: 1px solid var(--rule) }
+  .logbook { --columns: 5fr 9fr 4fr 7fr 8fr 7fr }
+  .tries { --columns: 14fr 4fr 7fr 8fr 7fr; max-height: 16rem }
+  .books tr > * { height: auto; padding: 5px 0 0; border: 0; font-size: 0.87rem; box-shadow: none }
+  .books thead tr > * { padding-bottom: 5px; font-size: 0.8rem }
+  .logbook tr > :first-child { text-align: start }
+  .books tbody tr > :nth-last-child(4) { grid-area: 2 / 1 / 3 / -1; padding: 0 0 5px; color: var(--muted-foreground) }
+  .logbook tbody tr > :nth-last-child(4) { grid-column-start: 2 }
+
+  /* Its heading is left for screen readers. */
+  .books thead tr > :nth-last-child(4) { position: absolute; clip-path: inset(50%) }
+}
 
 .best { display: flex; flex-wrap: wrap; align-items: center; justify-content: space-between }
 .best p { margin: 2px 0 0; font-size: 0.93rem }

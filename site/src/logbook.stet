@@ -51,6 +51,6 @@ pub view Logbook() {
   live table = data_table.table(@entries, entry => "{entry.number}", @columns)
 
   if not @entries.is_empty() {
-    <data_table.Table table={@table} label="Logbook" class="logbook"/>
+    <data_table.Table table={@table} label="Logbook" class="logbook" cards={false}/>
   }
 }

@@ -1,4 +1,5 @@
-import test_tabs { becomes_true, css, wait }
+import test_tabs { BrowserTab, becomes_true, css, wait }
+import ./rules/ball { Ball }
 import ./helpers { flush, listed_tries, open_game, planned, play }
 
 with test_tabs
@@ -58,6 +59,7 @@ test "a flush is noted when it's watched to its end, or finished by a reload" {
 
 test "a press anywhere on a try's row brings back its gate too" {
   tab = open_game()
+  tab.resize(each(360, 1280), 800)
   tab.click("Pudding Row")
   for plan in ["Bulldog B 15", "Bulldog A 20"] {
     play(tab, plan)
@@ -65,8 +67,49 @@ test "a press anywhere on a try's row brings back its gate too" {
   }
 
   tab.hover("Bulldog B 15")
-  tab.point_at(css(".tries tbody tr:has([aria-label$='B 15'])"), 400.0, 10.0)
+  tab.point_at(css(".tries tbody tr:has([aria-label$='B 15'])"), 250.0, 35.0)
   tab.pointer_down()
   tab.pointer_up()
   expect planned(tab) == "Bulldog B 15"
+}
+
+// Saves a try of every plan that can open The Grand Collector's second flush, after Duchess A 35.
+fn try_everything(tab: BrowserTab) {
+  var saved = List<Text>()
+  for ball in Ball.all {
+    for entrance in [0, 2, 3] {
+      for barrels in 10..=100 by 5 {
+        plan = "\{\"ball\":\"{ball.name}\",\"entrance\":{entrance},\"barrels\":{barrels}}"
+        saved.push(
+          `{"position":[{"ball":"duchess","entrance":0,"barrels":35}],"plan":` + plan + "}"
+        )
+      }
+    }
+  }
+
+  text = `{"notebooks":{"The Grand Collector":{"tries":[` + saved.join(",") + "]}}}"
+  tab.store(:local, "sewer-ball-notebooks", text)
+}
+
+// A line is 20 pixels high, and a row has 11 more round its text.
+test "a row takes two lines at most, and many tries don't push the planner or the picture away" {
+  set_time_limit(120s)
+  tab = open_game()
+  (width, height) = each((320, 600), (390, 800), (740, 340), (920, 700), (1280, 800))
+  tab.resize(width, height)
+  tab.click("The Grand Collector")
+  flush(tab, 35)
+  tab.type("Water", "40")
+  (picture, planner) = (tab.bounding_box(css("canvas")), tab.bounding_box(css(".planner")))
+  try_everything(tab)
+  expect tab.bounding_box(css("canvas")) == picture
+  expect tab.bounding_box(css(".planner")).y == planner.y
+
+  // The Duchess fits only gate A, and the Bulldog doesn't fit B.
+  rows = tab.bounding_boxes(css(".books tbody tr"))
+  expect rows.size == 1 + 6 * 19 and rows.all(row => row.height <= 51.0)
+  expect tab.bounding_box(css(".tries")).height <= 272.0
+  for box in ["html", ".logbook", ".tries"] { expect not tab.overflows_horizontally(css(box)) }
+  tab.click("Duchess A 100")
+  expect planned(tab) == "Duchess A 100"
 }

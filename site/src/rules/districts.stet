@@ -37,9 +37,7 @@ fn mudlark_lane() -> District {
     silt,
     entrances: [0],
     contract: Contract { flushes: 3, quota: 300, spill_limit: 20, water_limit: 70 },
-    foremans_job: [
-      Plan { ball: :duchess, entrance: 0, barrels: 65 },
-    ],
+    foremans_job: [Plan { ball: :duchess, entrance: 0, barrels: 65 }],
   }
 }
 
