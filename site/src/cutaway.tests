@@ -107,3 +107,21 @@ test "the ball is drawn on its way along the tunnel" {
   colors = colors_now(tab, List.filled_by(40, step => main.at(F64(step) / 2.0 - 2.0, 42.0)))
   expect not colors[..16].any(is_ball) and colors[16..].any(is_ball)
 }
+
+// Shaft B is at x = 144. The top tunnel runs from 210 to 270 there, and the pipe ends at 334.
+test "in The Grand Collector, shaft B and its water pass behind the top tunnel" {
+  tab = open_game()
+  tab.click("Follow the ball")
+  tab.click("The Grand Collector")
+  tab.click("Terrier, 32 inches")
+  tab.click("Gate B")
+  tab.click("Open the gate")
+  expect is_water(color_at(tab, 144.0, 370.0))
+  [above, inside, below] = colors_now(tab, [192.0, 235.0, 312.0].map(y => Point { x: 144.0, y }))
+    else panic("a point has no color")
+  expect (below.r, below.g, below.b) == (0x6b, 0x77, 0x80)
+
+  // The chosen gate's lamp warms the iron a little, just under the street.
+  expect below.r <= above.r <= below.r + 4 and below.b <= above.b <= below.b + 4
+  expect not is_water(inside) and inside.r < 0x40
+}

@@ -2,12 +2,14 @@
 import browser
 import random { Rng }
 import ../rules/job { District }
-import ./layout { Course, Point, floor_at, height, room_at, shaft_foot, street, width }
+import ../rules/sewer { Sewer }
+import ./layout { Course, Point, floor_at, height, pipe_reach, room_at, shaft_crossing, shaft_foot, street, width }
 import ./pen { Pen, box, cover, disc, line, polygon, shape }
 
 const strata: List<Text> = ["#3d2f2a", "#362a27", "#3a2d26", "#2e2524", "#272021"]
 const brick = "#8f4f3a"
 const mortar = "#4a2a22"
+const iron = "#6b7780"
 const wall = 9.0
 const hollow = "#141b1f"
 
@@ -20,11 +22,13 @@ pub fn draw(pen: Pen, edit rng: Rng, district: District) {
 
   // All the walls go down before any hollow, so that the tunnels open into each other.
   for foot in shafts { draw_shaft(pen, foot) }
+  for entrance in district.entrances { draw_pipe(pen, sewer, entrance) }
   for course in courses { draw_wall(pen, course) }
   for room in rooms { cover(pen, "#6f6a66", room, margin: wall) }
   for foot in shafts { box(pen, hollow, foot.x - 11.0, foot.y - 84.0, 22.0, 64.0) }
   for course in courses { draw_hollow(pen, course) }
   for course in courses { line(pen, "#a8654a", 3.0, course.line(-1.5)) }
+  for entrance in district.entrances { draw_hidden_pipe(pen, sewer, entrance) }
 }
 
 // A sewer that begins at an entrance runs back a short way, to meet the shaft.
@@ -75,6 +79,27 @@ fn draw_shaft(pen: Pen, foot: Point) {
   line(pen, mortar, 34.0, middle, dashes: [1.0, 8.0])
   line(pen, hollow, 22.0, middle)
   line(pen, "#39444a", 12.0, middle, dashes: [2.0, 9.0])
+}
+
+// A shaft that has to get past a tunnel isn't cut open there, so it can't seem to open into it. It's
+// an iron pipe, on which the tunnel casts a shadow.
+fn draw_pipe(pen: Pen, sewer: Sewer, entrance: Int) {
+  (_, floor) = shaft_crossing(sewer, entrance) else return
+  (x, end) = (shaft_foot(sewer.junctions[entrance]).x, floor + pipe_reach)
+  box(pen, iron, x - 17.0, street, 34.0, end - street)
+  box(pen, "#9aa7b0", x - 11.0, street, 6.0, end - street)
+  box(pen, "#4a545c", x + 9.0, street, 8.0, end - street)
+  for top in [street, end - 7.0] { box(pen, "#8794a0", x - 21.0, top, 42.0, 7.0) }
+  for depth in [8.0, 16.0] { box(pen, "rgb(0 0 0 / 0.35)", x - 17.0, floor, 34.0, wall + depth) }
+}
+
+// Dashes carry the pipe's edges across the tunnel that hides it.
+fn draw_hidden_pipe(pen: Pen, sewer: Sewer, entrance: Int) {
+  (roof, floor) = shaft_crossing(sewer, entrance) else return
+  middle = shaft_foot(sewer.junctions[entrance]).x
+  for x in [middle - 16.0, middle + 16.0] {
+    line(pen, iron, 1.6, [Point { x, y: roof + 2.0 }, Point { x, y: floor - 2.0 }], dashes: [4.0, 4.0])
+  }
 }
 
 fn draw_wall(pen: Pen, course: Course) {

@@ -54,3 +54,20 @@ pub fn room_at(junction: Junction) -> Area {
 
 // An entrance's shaft comes down a little way upstream of its junction, behind the ball.
 pub fn shaft_foot(junction: Junction) -> Point { floor_at(junction) - Point { x: 76.0 } }
+
+// The roof and floor of the lowest tunnel that an entrance's shaft passes behind, if there's one.
+pub fn shaft_crossing(sewer: Sewer, entrance: Int) -> (F64, F64)? {
+  foot = shaft_foot(sewer.junctions[entrance])
+  sewer.tunnels
+    .filter_map(tunnel => {
+      course = Course(sewer, tunnel)
+      if tunnel.to == entrance or not (course.start.x <= foot.x <= course.end.x) { return none }
+      floor =
+        course.at(course.cells * (foot.x - course.start.x) / (course.end.x - course.start.x), 0.0).y
+      if floor < foot.y { (floor - course.bore, floor) } else { none }
+    })
+    .max_by(span => span.1)
+}
+
+// Such a shaft is a closed pipe, from the street until this far below that tunnel.
+pub const pipe_reach = 64.0

@@ -30,6 +30,8 @@ pub fn draw(
   mud.draw_beds(pen, sewer, motion.depths)
   mud.draw_trickles(pen, sewer, job.silt(), motion.depths, motion.clock)
   mud.draw_rooms(pen, job.district, job.silt())
+  lettering = signs.for_tunnels(job) + signs.for_rooms(job)
+  for sign in lettering { signs.draw_pin(pen, sign, letter_size) }
   if job.stage() == :planning {
     route.draw_stops(pen, job)
     way = if tried?.flushes.last() is some(flush) {
@@ -47,7 +49,7 @@ pub fn draw(
     if flush.ending != :came_out { water.draw_jet(pen, flush, motion.ball, motion.clock) }
   }
 
-  for sign in signs.for_tunnels(job) + signs.for_rooms(job) { signs.draw(pen, sign, letter_size) }
+  for sign in lettering { signs.draw(pen, sign, letter_size) }
 }
 
 fn draw_gates(pen: Pen, job: Job, plan: Plan) {

@@ -1,30 +1,55 @@
 // The lettering on the cutaway: each tunnel's size, the flows at forks, and what each room holds.
 import browser
 import ../rules/job { Job }
-import ./layout { Course, Point, room_at }
-import ./pen { Pen }
+import ../rules/sewer { Sewer, Tunnel }
+import ./layout { Area, Course, Point, room_at }
+import ./pen { Pen, disc, line }
 
-pub data Sign { words: Text, at: Point, color: Text }
+// The part of a sign that's at its place.
+table Anchor | shift: F64 {
+  left       | 0.5
+  middle     | 0.0
+  right      | -0.5
+}
+
+// A tunnel's sign is tied by a line to a pin, which is inside that tunnel and no other.
+pub data Sign { words: Text, at: Point, color: Text, anchor: Anchor = :middle, pin: Point? = none }
 
 pub fn for_tunnels(job: Job) -> List<Sign> {
   (sewer, silt) = (job.district.sewer, job.silt())
   sewer.tunnels.map(tunnel => {
     course = Course(sewer, tunnel)
-    branches = sewer.tunnels_from(tunnel.from)
-
-    // The lower branch of a fork is labeled from below, where there's more room.
-    at = if branches.any(other => other.steepness < tunnel.steepness) {
-      course.at(course.cells * 0.5, -6.0) - Point { x: 46.0 }
+    (anchor, share, lift) = place(sewer, tunnel)
+    along = course.cells * share
+    (at, pin) = (course.at(along, lift), course.at(along, course.bore / 2.0))
+    if is_branch(sewer, tunnel) {
+      words = "{tunnel.bore.inches} in · flow {tunnel.flow(silt)}"
+      Sign { words, at, color: "#9fe3f2", anchor, pin }
     } else {
-      course.at(course.cells * 0.5, course.bore + 7.0)
-    }
-
-    if branches.size > 1 {
-      Sign { words: "{tunnel.bore.inches} in · flow {tunnel.flow(silt)}", at, color: "#9fe3f2" }
-    } else {
-      Sign { words: "{tunnel.bore.inches} in", at, color: "#d9cdbd" }
+      Sign { words: "{tunnel.bore.inches} in", at, color: "#d9cdbd", anchor, pin }
     }
   })
+}
+
+fn is_branch(sewer: Sewer, tunnel: Tunnel) -> Bool { sewer.tunnels_from(tunnel.from).size > 1 }
+
+// Where a tunnel's sign goes: its anchor, its share of the way along, and its height off the floor.
+fn place(sewer: Sewer, tunnel: Tunnel) -> (Anchor, F64, F64) {
+  bore = F64(tunnel.bore.inches)
+  branches = sewer.tunnels_from(tunnel.from)
+  joining = sewer.tunnels.filter(other => other.to == tunnel.to and other != tunnel)
+
+  // The lower branch of a fork is labeled from below, unless another flow is written there.
+  if branches.any(other => other.steepness < tunnel.steepness) {
+    if joining.any(other => is_branch(sewer, other)) { return (:left, 0.635, bore + 16.0) }
+    return (:right, 0.45, -16.0)
+  }
+
+  // Where two tunnels meet, a flow or the upper one's size is written well before they do. Two wide
+  // branches are slow to part, so there it's written late.
+  is_early = joining.any(other => branches.size > 1 or other.steepness < tunnel.steepness)
+  parts_late = branches.count(other => other.bore == :wide) > 1
+  (:middle, if is_early { 0.28 } else if parts_late { 0.85 } else { 0.5 }, bore + 22.0)
 }
 
 pub fn for_rooms(job: Job) -> List<Sign> {
@@ -43,17 +68,28 @@ pub fn for_rooms(job: Job) -> List<Sign> {
   signs
 }
 
-// `size` is the height of the letters. A sign is nudged to keep it inside the picture.
+pub fn draw_pin(pen: Pen, sign: Sign, size: F64) {
+  pin = sign.pin else return
+  line(pen, sign.color, size * 0.12, [sign.at, pin])
+  disc(pen, sign.color, pin, size * 0.24)
+}
+
+// `size` is the height of the letters.
 pub fn draw(pen: Pen, sign: Sign, size: F64) {
   pen.font = "600 {size}px system-ui, sans-serif"
   pen.text_align = :center
   pen.text_baseline = :middle
-  width = pen.measure_text(sign.words).width + size
-  x = min(sign.at.x, layout.width - width / 2.0 - 4.0)
-  pen.fill_style = "rgb(16 13 14 / 0.88)"
+  plate = sign.plate(pen.measure_text(sign.words).width + size, size * 1.5)
+  pen.fill_style = "#100d0e"
   pen.begin_path()
-  pen.round_rect(x - width / 2.0, sign.at.y - size * 0.8, width, size * 1.6, size * 0.35)
+  pen.round_rect(plate.left, plate.top, plate.width, plate.height, size * 0.35)
   pen.fill()
   pen.fill_style = sign.color
-  pen.fill_text(sign.words, x, sign.at.y + size * 0.05)
+  pen.fill_text(sign.words, plate.middle(), sign.at.y + size * 0.05)
+}
+
+// A sign is nudged to keep it inside the picture.
+fn Sign.plate(self, width: F64, height: F64) -> Area {
+  left = min(@at.x + width * (@anchor.shift - 0.5), layout.width - width - 4.0)
+  Area { left, top: @at.y - height / 2.0, width, height }
 }

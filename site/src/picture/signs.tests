@@ -25,3 +25,46 @@ test "the rooms show what's in them" {
   job.finish_flush()
   expect for_rooms(job).map(sign => sign.words) == ["silt trap: 334", "wine cellar: 12"]
 }
+
+fn is_inside(point: Point, course: Course) -> Bool {
+  course.line(course.bore / 2.0)
+    .any(it => (it.x - point.x).hypot(it.y - point.y) < course.bore / 2.0)
+}
+
+test "each tunnel's sign is pinned inside that tunnel, and no other" {
+  district = districts[each(0..districts.size)]
+  for at, sign in for_tunnels(Job(district)) {
+    pin = sign.pin else panic("the sign has no pin")
+    pinned = district.sewer.tunnels.filter(tunnel => is_inside(pin, Course(district.sewer, tunnel)))
+    expect pinned == [district.sewer.tunnels[at]]
+  }
+}
+
+fn covers(plate: Area, other: Area) -> Bool {
+  plate.left < other.right()
+    and other.left < plate.right()
+    and plate.top < other.bottom()
+    and other.top < plate.bottom()
+}
+
+// The letters are largest on a phone, where they're 25 inches high and about 15 wide.
+test "no sign covers another sign, or a pin" {
+  job = Job(districts[each(0..districts.size)])
+  all = for_tunnels(job) + for_rooms(job)
+  plates = all.map(sign => sign.plate(15.0 * F64(sign.words.char_count()) + 25.0, 37.5))
+  pins = all
+    .filter_map(sign => sign.pin)
+    .map(it => Area { left: it.x, top: it.y, width: 0.0, height: 0.0 })
+  for plate in plates {
+    expect plates.filter(other => covers(plate, other)) == [plate]
+    expect not pins.any(pin => covers(plate, pin))
+  }
+}
+
+test "in The Grand Collector, flows 118 and 31 are on either side of the steep tunnel" {
+  all = for_tunnels(Job(districts[5]))
+  (steep, level) = (all[4], all[6])
+  expect (steep.words, level.words) == ("48 in · flow 118", "48 in · flow 31")
+  crossing = steep.pin else panic("the sign has no pin")
+  expect level.plate(250.0, 37.5).right() < crossing.x < steep.plate(265.0, 37.5).left
+}

@@ -2,7 +2,7 @@
 import browser
 import ../rules/flush { Flush, steps_per_cell }
 import ../rules/sewer { cell_inches }
-import ./layout { Course, Point, shaft_foot, street }
+import ./layout { Course, Point, pipe_reach, shaft_crossing, shaft_foot, street }
 import ./pen { Pen, line, polygon, speckle }
 
 // The cups of water that it takes to reach the top of the ball.
@@ -29,7 +29,10 @@ pub fn ball_center(flush: Flush) -> Point {
 
 pub fn draw_behind(pen: Pen, flush: Flush, clock: F64) {
   foot = shaft_foot(flush.sewer.junctions[flush.plan.entrance])
-  if flush.dammed > 0 { draw_fall(pen, foot, clock) }
+  if flush.dammed > 0 {
+    top = shaft_crossing(flush.sewer, flush.plan.entrance).map(span => span.1 + pipe_reach) else street - 14.0
+    draw_fall(pen, top, foot, clock)
+  }
 
   inches = F64(flush.plan.ball.inches)
   head = inches * 0.92 * min(F64(flush.behind) / cups_to_fill, 1.0).sqrt()
@@ -57,8 +60,9 @@ pub fn draw_behind(pen: Pen, flush: Flush, clock: F64) {
   }
 }
 
-fn draw_fall(pen: Pen, foot: Point, clock: F64) {
-  fall = [Point { x: foot.x, y: street - 14.0 }, foot - Point { y: 6.0 }]
+// The water is seen from `top` down, since a pipe may hide it above there.
+fn draw_fall(pen: Pen, top: F64, foot: Point, clock: F64) {
+  fall = [Point { x: foot.x, y: top }, foot - Point { y: 6.0 }]
   line(pen, "#3fa9c9", 13.0, fall)
   for (x, rate) in [(-3.5, 310.0), (3.0, 380.0)] {
     line(
