@@ -15,6 +15,7 @@ test "the rules open and close" {
   tab = open_game()
   tab.click("Rules")
   expect tab.is_visible("How a sewer ball works")
+  expect tab.texts(css("dt"))[5..] == ["Notebook", "Best job", "Foreman"]
   tab.press("escape")
   expect not tab.is_visible("How a sewer ball works") and tab.is_focused("Rules")
 }

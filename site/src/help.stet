@@ -19,7 +19,7 @@ pub view Help() {
         </dd>
         <dt>"Forks"</dt>
         <dd>
-          "The ball takes the strongest flow among the tunnels that it fits. Steep, roomy tunnels flow best, and a heap of silt chokes one. The dotted line is only a forecast, since the silt moves as the ball comes."
+          "The ball takes the strongest flow among the tunnels that it fits. Steep, roomy tunnels flow best, and a heap of silt chokes one. Until you've tried a plan, its dotted line is only a forecast, since the silt moves as the ball comes."
         </dd>
         <dt>"Stalls"</dt>
         <dd>
@@ -32,6 +32,18 @@ pub view Help() {
         <dt>"Stars"</dt>
         <dd>
           "Trap the quota before your flushes run out to win a star. Keeping within the limits on spills and on water wins one more each. Undo is free."
+        </dd>
+        <dt>"Notebook"</dt>
+        <dd>
+          "Every flush is noted as it ends, and stays through Undo and Start over. While you plan, the notebook lists what you've tried after the very same flushes. Press a try to plan it again, and the forecast and the dotted line show what really happened."
+        </dd>
+        <dt>"Best job"</dt>
+        <dd>
+          "The notebook also keeps your best win in each district: the most stars, then the fewest barrels, then the least spilled. Start over, and you can bring it back."
+        </dd>
+        <dt>"Foreman"</dt>
+        <dd>
+          "If you're stuck, ask the foreman. He names a ball and a gate, or says how many flushes to take back. Ask how much water, and he puts the whole plan in the planner. He costs no stars, and doing as he says always ends in three."
         </dd>
       </dl>
       <footer>
