@@ -120,7 +120,7 @@ aside section, .planner, .strip, .best {
 .water span { display: flex; justify-content: space-between }
 .water output { color: var(--water) }
 .water input { accent-color: var(--water) }
-.forecast { min-height: 1.4em; font-size: 0.9rem }
+.forecast { min-height: 2lh; font-size: 0.9rem }
 .planner:disabled > :not(button) { pointer-events: none }
 .planner > button { width: 100%; min-height: 42px; font-size: 1.05rem }
 
