@@ -66,17 +66,23 @@ fn logged_barrels(tab: BrowserTab) -> List<Int> {
   tab.texts(css(".logbook tbody tr > :nth-child(5)")).filter_map(text => text.to_int())
 }
 
+fn tried_barrels(tab: BrowserTab) -> List<Int> {
+  tab.texts(css(".tries tbody tr > :nth-child(4)")).filter_map(text => text.to_int())
+}
+
 // The model has the barrels of each district's flushes, which are all too small to win, and of
-// those that Start over took.
+// those that Start over took. It also has every run of flushes that there has ever been.
 fn follow_model(moves: [Move]) {
   (tabs, names) = ([open_game(), open_game()], ["Mudlark Lane", "Pudding Row"])
   var model: List<List<Int>> = [[], []], taken: List<List<Int>> = [[], []], place = 0, side = 0
+  var played: List<List<List<Int>>> = [[], []]
   for move in moves {
     match move {
       :flush_ten | :flush_fifteen => if model[place].size < 3 {
         barrels = if move == :flush_ten { 10 } else { 15 }
         flush(tabs[side], barrels)
         model[place].push(barrels)
+        played[place].push(model[place])
         taken[place].clear()
       }
       :undo => if model[place].pop() is not none { tabs[side].click("Undo") }
@@ -96,6 +102,8 @@ fn follow_model(moves: [Move]) {
     tabs[side].click(names[place])
     expect logged_barrels(tabs[side]) == model[place]
     expect tabs[side].is_visible("Undo start over") == not taken[place].is_empty()
+    expect tried_barrels(tabs[side])
+      == [10, 15].filter(it => played[place].has(model[place] + [it]))
   }
 
   tabs[side].reload()
@@ -103,6 +111,7 @@ fn follow_model(moves: [Move]) {
     tabs[side].click(name)
     expect logged_barrels(tabs[side]) == model[at]
     expect tabs[side].is_visible("Undo start over") == not taken[at].is_empty()
+    expect tried_barrels(tabs[side]) == [10, 15].filter(it => played[at].has(model[at] + [it]))
   }
 }
 
