@@ -195,6 +195,7 @@ aside section, .planner, .strip, .best {
 .restore { display: grid; gap: 2px }
 
 .help { width: min(40rem, 94vw); max-width: none }
+.help h2 { outline: none }
 .help dl { display: grid; grid-template-columns: auto 1fr; gap: 10px 16px }
 .help dt { color: var(--brass); font: 700 1.1rem / 1.3 var(--font-heading) }
 .help dd { margin: 0 }

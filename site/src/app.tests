@@ -20,6 +20,13 @@ test "the rules open and close" {
   expect not tab.is_visible("How a sewer ball works") and tab.is_focused("Rules")
 }
 
+test "on a phone the rules open at their top" {
+  tab = open_game()
+  tab.resize(360, 700)
+  tab.click("Rules")
+  expect is_on_screen(tab.bounding_box(css(".help h2")), 700)
+}
+
 test "on a phone nothing sticks out, and the picture is in view when the gate opens" {
   tab = open_game()
   tab.resize(360, 700)

@@ -8,7 +8,8 @@ pub view Help() {
   <button class="ghost" on.click={@is_open = true}><Icon name={icons.book_open}/>"Rules"</button>
   if @is_open {
     <dialog.Dialog class="help" aria-label="Rules" on.close={@is_open = false}>
-      <h2>"How a sewer ball works"</h2>
+      // With the focus here, rules that are taller than the screen open at their top.
+      <h2 tabindex="-1" autofocus>"How a sewer ball works"</h2>
       <p>
         "The ball nearly fills the tunnel, so water banks up behind it and squirts out underneath. That jet loosens the silt ahead, and the ball pushes along what's left."
       </p>
