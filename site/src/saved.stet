@@ -99,6 +99,13 @@ fn Work.undo_start_over(edit self, name: Str) {
 
 // Another tab may just have opened the gate, and its flush mustn't be replaced.
 fn Work.bring_back(edit self, name: Str, plans: [Plan]) {
+  claim @keeps_others(old self, name)
+  claim if old @has_flushes(name) {
+    identical(self, old self)
+  } else {
+    @flushes.get(name) == plans and (plans.is_empty() or not @cleared.has(name))
+  }
+
   if @flushes.get(name)?.is_empty() else true { @keep_flushes(name, plans) }
 }
 
@@ -155,7 +162,15 @@ Shelf is Json
 
 fn Shelf.notebook(self, name: Str) -> Notebook { @notebooks.get(name) else Notebook {} }
 
+// Noting a job loses no try, and touches no other district's notebook.
 fn Shelf.note(edit self, job: Job) {
+  spec name = job.district.name
+  claim every other: Text {
+    other == name or @notebooks.get(other) == (old @notebooks).get(other)
+  }
+
+  claim every made in (old self).notebook(name).tries { @notebook(name).tries.has(made) }
+
   @notebooks.get_or_insert(job.district.name, Notebook {}).note(job)
 }
 

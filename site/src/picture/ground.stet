@@ -3,7 +3,9 @@ import browser
 import random { Rng }
 import ../rules/job { District }
 import ../rules/sewer { Sewer }
-import ./layout { Course, Point, floor_at, height, pipe_reach, room_at, shaft_crossing, shaft_foot, street, width }
+import ./layout {
+  Course, Point, floor_at, height, pipe_reach, room_at, shaft_crossing, shaft_foot, street, width,
+}
 import ./pen { Pen, box, cover, disc, line, polygon, shape }
 
 const strata: List<Text> = ["#3d2f2a", "#362a27", "#3a2d26", "#2e2524", "#272021"]
@@ -81,8 +83,8 @@ fn draw_shaft(pen: Pen, foot: Point) {
   line(pen, "#39444a", 12.0, middle, dashes: [2.0, 9.0])
 }
 
-// A shaft that has to get past a tunnel isn't cut open there, so it can't seem to open into it. It's
-// an iron pipe, on which the tunnel casts a shadow.
+// A shaft that has to get past a tunnel isn't cut open there, so it can't seem to open into it.
+// It's an iron pipe, on which the tunnel casts a shadow.
 fn draw_pipe(pen: Pen, sewer: Sewer, entrance: Int) {
   (_, floor) = shaft_crossing(sewer, entrance) else return
   (x, end) = (shaft_foot(sewer.junctions[entrance]).x, floor + pipe_reach)
@@ -90,7 +92,9 @@ fn draw_pipe(pen: Pen, sewer: Sewer, entrance: Int) {
   box(pen, "#9aa7b0", x - 11.0, street, 6.0, end - street)
   box(pen, "#4a545c", x + 9.0, street, 8.0, end - street)
   for top in [street, end - 7.0] { box(pen, "#8794a0", x - 21.0, top, 42.0, 7.0) }
-  for depth in [8.0, 16.0] { box(pen, "rgb(0 0 0 / 0.35)", x - 17.0, floor, 34.0, wall + depth) }
+  for depth in [8.0, 16.0] {
+    box(pen, "rgb(0 0 0 / 0.35)", x - 17.0, floor, 34.0, wall + depth)
+  }
 }
 
 // Dashes carry the pipe's edges across the tunnel that hides it.
@@ -98,7 +102,9 @@ fn draw_hidden_pipe(pen: Pen, sewer: Sewer, entrance: Int) {
   (roof, floor) = shaft_crossing(sewer, entrance) else return
   middle = shaft_foot(sewer.junctions[entrance]).x
   for x in [middle - 16.0, middle + 16.0] {
-    line(pen, iron, 1.6, [Point { x, y: roof + 2.0 }, Point { x, y: floor - 2.0 }], dashes: [4.0, 4.0])
+    line(pen, iron, 1.6, [Point { x, y: roof + 2.0 }, Point { x, y: floor - 2.0 }], dashes: [
+      4.0, 4.0,
+    ])
   }
 }
 

@@ -30,7 +30,8 @@ pub fn ball_center(flush: Flush) -> Point {
 pub fn draw_behind(pen: Pen, flush: Flush, clock: F64) {
   foot = shaft_foot(flush.sewer.junctions[flush.plan.entrance])
   if flush.dammed > 0 {
-    top = shaft_crossing(flush.sewer, flush.plan.entrance).map(span => span.1 + pipe_reach) else street - 14.0
+    top = shaft_crossing(flush.sewer, flush.plan.entrance).map(span => span.1 + pipe_reach)
+      else street - 14.0
     draw_fall(pen, top, foot, clock)
   }
 

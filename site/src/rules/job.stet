@@ -71,6 +71,13 @@ pub fn Job.replay(take district: District, plans: [Plan]) -> Job {
 
 // The job as it would be once this plan had been flushed.
 pub fn Job.after(self, plan: Plan) -> Job {
+  claim result.district == @district and result.stage() != :flushing
+  claim if @can_open_gate(plan) {
+    Flush.start(@district.sewer, @silt(), plan) is some(begun)
+      and begun.outcome() is some(ended)
+      and result.flushes == @flushes + [ended]
+  }
+
   var later = self
   later.open_gate(plan)
   later.finish_flush()
@@ -79,6 +86,9 @@ pub fn Job.after(self, plan: Plan) -> Job {
 
 // The job as it was before its latest `count` flushes.
 pub fn Job.rewound(self, count: Int) -> Job {
+  claim result.district == @district
+  claim if 0 <= count <= @flushes.size { result.flushes == @flushes[..@flushes.size - count] }
+
   var earlier = self
   for _ in 0..count { earlier.undo() }
   earlier
@@ -87,7 +97,12 @@ pub fn Job.rewound(self, count: Int) -> Job {
 pub fn Job.plans(self) -> List<Plan> { @flushes.map(flush => flush.plan) }
 
 // How many flushes have ended, which is all of them unless the latest is still running.
-pub fn Job.finished(self) -> Int { @flushes.count(flush => flush.is_over()) }
+pub fn Job.finished(self) -> Int {
+  claim 0 <= result <= @flushes.size
+  claim every at, flush in @flushes { flush.is_over() == (at < result) }
+
+  if @running() is none { @flushes.size } else { @flushes.size - 1 }
+}
 
 pub fn Job.silt(self) -> read Silt {
   claim result.settled.sum() + result.suspended.sum() + result.trapped == @district.silt.total

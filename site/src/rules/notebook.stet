@@ -8,12 +8,29 @@ import ./job { District, Job }
 pub data Try { position: List<Plan>, plan: Plan }
 Try is Json
 
+spec fn Try.is_flush_of(self, job: Job, index: Int) -> Bool {
+  @position == job.plans()[..index] and @plan == job.flushes[index].plan
+}
+
 // `best` has the plans of the best win, and is empty until there has been one.
 pub data Notebook { tries: List<Try> = [], best: List<Plan> = [] }
 Notebook is Json
 
 // Notes each of a job's flushes that has ended, and the job itself if it's the best win yet.
 pub fn Notebook.note(edit self, job: Job) {
+  // No try is lost, and the only new ones are this job's finished flushes, once each.
+  claim every made in old @tries { @tries.has(made) }
+  claim every at in 0..job.finished() { @tries.any(made => made.is_flush_of(job, at)) }
+  claim every at, made in @tries {
+    (old @tries).get(at) == made
+      or (not @tries[..at].has(made)
+        and any index in 0..job.finished() { made.is_flush_of(job, index) })
+  }
+
+  // Only a better win takes the best job's place.
+  spec is_best = job.stage() == :won and beats(job, Job.replay(job.district, old @best))
+  claim @best == if is_best { job.plans() } else { old @best }
+
   plans = job.plans()
   for at in 0..job.finished() {
     made = Try { position: plans[..at], plan: plans[at] }
@@ -25,12 +42,24 @@ pub fn Notebook.note(edit self, job: Job) {
 
 // The better job has more stars, or else used fewer barrels, or else spilled less.
 fn beats(job: Job, other: Job) -> Bool {
+  claim result
+    == if job.stars() != other.stars() {
+      job.stars() > other.stars()
+    } else if job.barrels_used() != other.barrels_used() {
+      job.barrels_used() < other.barrels_used()
+    } else {
+      job.spilled() < other.spilled()
+    }
+
   (other.stars(), job.barrels_used(), job.spilled())
     < (job.stars(), other.barrels_used(), other.spilled())
 }
 
 // This is none until there has been a win, or if what's saved is damaged and doesn't win.
 pub fn Notebook.best_job(self, district: District) -> Job? {
+  claim (result is not none) == (Job.replay(district, @best).stage() == :won)
+  claim if result is some(job) { job == Job.replay(district, @best) }
+
   job = Job.replay(district, @best)
   if job.stage() == :won { job } else { none }
 }
@@ -38,6 +67,19 @@ pub fn Notebook.best_job(self, district: District) -> Job? {
 // The plans that have been tried where this job stands, in order. What's saved may be damaged, so
 // one that can't be played here is left out.
 pub fn Notebook.tried(self, job: Job) -> List<Plan> {
+  claim every plan in result {
+    job.can_open_gate(plan)
+      and @tries.any(made => made.position == job.plans() and made.plan == plan)
+  }
+
+  claim every made in @tries {
+    if made.position == job.plans() and job.can_open_gate(made.plan) { result.has(made.plan) }
+  }
+
+  claim every at in 1..result.size {
+    job.district.rank(result[at - 1]) <= job.district.rank(result[at])
+  }
+
   position = job.plans()
   var found = List<Plan>()
   for made in @tries {
