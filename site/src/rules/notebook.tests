@@ -1,3 +1,4 @@
+import ./ball { Ball }
 import ./districts { districts }
 import ./flush { Barrels }
 import ./samples { bulldog, duchess, terrier }
@@ -76,4 +77,35 @@ test "only a win is a best job, and any win replaces a damaged one" {
   expect book.best_job(districts[0]) is none
   book.note(Job.replay(districts[0], [duchess(0, 100)]))
   expect book.best == [duchess(0, 100)]
+}
+
+// The player's side of it: however jobs are played, what the notebook shows is what was seen.
+test "no job loses a try or makes the best one worse, and each plays again as it did" (
+  jobs: List<List<(Ball, Barrels)>>,
+) {
+  set_time_limit(120s)
+  var book = Notebook {}, seen = List<(Job, Plan, Job)>(), best: Job? = none
+  for moves in jobs[..min(jobs.size, 5)] {
+    var job = Job(districts[0])
+    for (ball, barrels) in moves {
+      (plan, before) = (Plan { ball, entrance: 0, barrels }, copy job)
+      if not job.can_open_gate(plan) { break }
+      job.open_gate(plan)
+      while job.stage() == :flushing { job.tick() }
+      seen.push((before, plan, job))
+      book.note(job)
+    }
+
+    is_better = best is none or merit(job) > merit(best else job)
+    if job.stars() > 0 and is_better { best = job }
+    expect book.best_job(districts[0]) == best
+  }
+
+  for (before, plan, after) in seen {
+    expect book.tried(before).has(plan) and before.after(plan) == after
+  }
+}
+
+fn merit(job: Job) -> Int {
+  1_000_000 * job.stars() - 1000 * job.barrels_used() - job.spilled()
 }
