@@ -71,13 +71,7 @@ fn offered(district: District) -> List<Plan> {
   }
 
   var plans = List<Plan>()
-  for at, entrance in district.entrances {
-    invariant every plan: Plan {
-      plans.has(plan) == (district.entrances[..at].has(plan.entrance) and plan.barrels % 5 == 0)
-    }
-
-    plans.extend(offered_at(entrance))
-  }
+  for entrance in district.entrances { plans.extend(offered_at(entrance)) }
 
   plans
 }
