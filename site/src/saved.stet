@@ -142,7 +142,13 @@ pub fn can_undo_start_over(district: District) -> Bool { @work.value.cleared.has
 pub fn undo_start_over(district: District) { @work.change(it => it.undo_start_over(district.name)) }
 
 pub fn bring_back(job: Job) {
-  @work.change(it => it.bring_back(job.district.name, job.plans()))
+  name = job.district.name
+  @work.change(it => {
+    // Saved flushes that can't be played aren't in the logbook, so they mustn't stand in the way.
+    playable = Job.replay(job.district, it.flushes.get(name) else []).plans()
+    it.keep_flushes(name, playable)
+    it.bring_back(name, job.plans())
+  })
 }
 
 // Another version of the page may have saved one for a gate that isn't there.

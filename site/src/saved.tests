@@ -258,7 +258,8 @@ test "a damaged notebook costs no stars or flushes, and begins again from the lo
 test "damaged flushes cost no tries or best job" {
   tab = open_game()
   flush(tab, 65)
-  tab.store(:local, "sewer-ball-work", "[")
+  no_gate = `{"flushes":{"Mudlark Lane":[{"ball":"terrier","entrance":9,"barrels":10}]}}`
+  tab.store(:local, "sewer-ball-work", each("[", no_gate))
   tab.reload()
   tab.click("Mudlark Lane")
   expect listed_tries(tab).size == 1
