@@ -11,7 +11,7 @@ pub view Tally() {
         kind={:goal}
         name="Trap at least"
         figure={@silt.trapped}
-        mark={@terms.quota}
+        mark={game.job.quota}
         unit="units"
       />
       <Term

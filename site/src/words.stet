@@ -74,7 +74,7 @@ pub fn verdict(job: Job) -> Text {
     :planning | :flushing =>
       "{(terms.flushes - job.flushes.size).with_noun("flush", "flushes")} left"
     :lost =>
-      "Out of flushes, and {(terms.quota - job.silt().trapped).with_noun("unit", "units")} short"
+      "Out of flushes, and {(job.quota - job.silt().trapped).with_noun("unit", "units")} short"
     :won if job.stars() == 3 => "A splendid job!"
     :won => "The quota is met, but {faults(job).join(" and ")}"
   }

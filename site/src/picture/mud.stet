@@ -1,7 +1,6 @@
 // The silt, wherever it is: on the beds, in the water, in the trap, or in someone's cellar.
 import browser
 import ../rules/flush { Flush }
-import ../rules/job { District }
 import ../rules/sewer { Sewer }
 import ../rules/silt { Silt }
 import ./layout { Area, Course, Point, room_at }
@@ -75,12 +74,12 @@ fn depth_at(depths: [F64], along: F64) -> F64 {
 // The trap's pit is full to a dashed line when it holds the quota.
 const quota_depth = 52.0
 
-pub fn draw_rooms(pen: Pen, district: District, silt: Silt) {
-  for cell, junction in district.sewer.junctions {
+pub fn draw_rooms(pen: Pen, sewer: Sewer, silt: Silt, quota: Int) {
+  for cell, junction in sewer.junctions {
     room = room_at(junction)
     match junction.site {
       :joint => continue
-      :trap => draw_pit(pen, room, F64(silt.trapped) / F64(district.contract.quota))
+      :trap => draw_pit(pen, room, F64(silt.trapped) / F64(quota))
       :spill(_) => draw_heap(pen, room, silt.settled[cell])
     }
   }

@@ -29,7 +29,7 @@ pub fn draw(
   if running is some(flush) { water.draw_behind(pen, flush, motion.clock) }
   mud.draw_beds(pen, sewer, motion.depths)
   mud.draw_trickles(pen, sewer, job.silt(), motion.depths, motion.clock)
-  mud.draw_rooms(pen, job.district, job.silt())
+  mud.draw_rooms(pen, sewer, job.silt(), job.quota)
   lettering = signs.for_tunnels(job) + signs.for_rooms(job)
   for sign in lettering { signs.draw_pin(pen, sign, letter_size) }
   if job.stage() == :planning {

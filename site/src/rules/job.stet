@@ -25,9 +25,24 @@ pub fn District.rank(self, plan: Plan) -> (Int, Int, Int) {
   (plan.ball.inches, gate, plan.barrels)
 }
 
+pub fn District.with_quota(self, quota: Int) -> District {
+  District { ..self, contract: Contract { ..@contract, quota } }
+}
+
 pub type Stage = planning | flushing | won | lost
 
-pub type Job { pub readonly district: District, pub readonly flushes: List<Flush> }
+// `quota` is what the job is judged by. It's the contract's, unless the job was played to a higher
+// one that gave it another result (see `Job.restore`).
+pub type Job {
+  pub readonly district: District,
+  pub readonly flushes: List<Flush>,
+  pub readonly quota: Int,
+}
+  // Nobody who's short of the contract's quota, and has a flush left, is asked for more.
+  claim @quota == @district.contract.quota
+    or @flushes.size >= @district.contract.flushes
+    or (@flushes.last()?.silt.trapped else @district.silt.trapped) >= @district.contract.quota
+
   // However it's played, a district keeps all the silt that it started with.
   claim every flush in @flushes { flush.silt.total == @district.silt.total }
   claim @flushes.size <= max(@district.contract.flushes, 0)
@@ -51,14 +66,17 @@ pub type Job { pub readonly district: District, pub readonly flushes: List<Flush
 
 pub fn Job.new(take district: District) -> Job {
   claim result.district == district and result.flushes.is_empty() and result.barrels_used() == 0
+  claim result.quota == district.contract.quota
 
-  Job { district, flushes: [] }
+  quota = district.contract.quota
+  Job { district, flushes: [], quota }
 }
 
 // Nothing is left to chance, so a job can be made again from its plans. Each is played to its end,
 // and one whose gate won't open is left out.
 pub fn Job.replay(take district: District, plans: [Plan]) -> Job {
   claim result.district == district and result.stage() != :flushing
+  claim result.quota == district.contract.quota
 
   var job = Job(district)
   for plan in plans {
@@ -69,9 +87,33 @@ pub fn Job.replay(take district: District, plans: [Plan]) -> Job {
   job
 }
 
+// Makes again a job that was played to `quota`, with the result that it had. It keeps that quota
+// only if the contract's would have ended it sooner, won it, or left it fewer units short.
+pub fn Job.restore(district: District, plans: [Plan], quota: Int) -> Job {
+  require quota >= district.contract.quota
+  spec was = Job.replay(district.with_quota(quota), plans)
+  claim result.district == district and result.flushes == was.flushes
+  claim result.stage() == was.stage() and result.stars() == was.stars()
+  claim result.quota
+    == if was.turns_on(district.contract.quota) { quota } else { district.contract.quota }
+
+  played = Job.replay(district.with_quota(quota), plans)
+  kept = if played.turns_on(district.contract.quota) { quota } else { district.contract.quota }
+  Job { district, flushes: played.flushes, quota: kept }
+}
+
+// Whether the job's result would be another if its quota had been this lower one.
+fn Job.turns_on(self, lower: Int) -> Bool {
+  match @stage() {
+    :lost => true
+    :planning | :flushing => @silt().trapped >= lower
+    :won => @rewound(1).silt().trapped >= lower
+  }
+}
+
 // The job as it would be once this plan had been flushed.
 pub fn Job.after(self, plan: Plan) -> Job {
-  claim result.district == @district and result.stage() != :flushing
+  claim result.district == @district and result.quota == @quota and result.stage() != :flushing
   claim if @can_open_gate(plan) {
     Flush.start(@district.sewer, @silt(), plan) is some(begun)
       and begun.outcome() is some(ended)
@@ -131,21 +173,21 @@ pub fn Job.running(self) -> read Flush? {
 pub fn Job.stage(self) -> Stage {
   // Once the water has run away, meeting the quota wins, even with the last flush.
   spec is_still = every flush in @flushes { flush.is_over() }
-  spec is_met = @silt().trapped >= @district.contract.quota
+  spec is_met = @silt().trapped >= @quota
   spec has_flush_left = @flushes.size < @district.contract.flushes
   claim (result == :flushing) == not is_still
   claim (result == :won) == (is_still and is_met)
   claim (result == :lost) == (is_still and not is_met and not has_flush_left)
 
   if @running() is not none { return :flushing }
-  if @silt().trapped >= @district.contract.quota { return :won }
+  if @silt().trapped >= @quota { return :won }
   if @flushes.size >= @district.contract.flushes { :lost } else { :planning }
 }
 
 pub fn Job.stars(self) -> Int {
   spec terms = @district.contract
   claim (result > 0) == (@stage() == :won)
-  claim result == 0 or @silt().trapped >= terms.quota
+  claim result == 0 or @silt().trapped >= @quota
   spec is_clean = @spilled() <= terms.spill_limit
   spec is_thrifty = @barrels_used() <= terms.water_limit
   claim if @stage() == :won {
@@ -172,7 +214,7 @@ pub fn Job.can_open_gate(self, plan: Plan) -> Bool {
 }
 
 pub fn Job.open_gate(edit self, plan: Plan) {
-  claim @district == old @district and @silt() == old @silt()
+  claim @district == old @district and @quota == old @quota and @silt() == old @silt()
   claim if old @can_open_gate(plan) {
     @running() is some(flush)
       and flush.is_at_gate(@district.sewer, old @silt(), plan)
@@ -190,7 +232,8 @@ pub fn Job.open_gate(edit self, plan: Plan) {
 
 // Gives the running flush one tick, so all that's proved of `Flush.tick` holds of it.
 pub fn Job.tick(edit self) {
-  claim @district == old @district and @barrels_used() == old @barrels_used()
+  claim @district == old @district and @quota == old @quota
+  claim @barrels_used() == old @barrels_used()
   claim if old @running() is some(flush) {
     flush.next() is some(later) and @flushes == old @earlier_flushes() + [later]
   } else {
@@ -202,7 +245,8 @@ pub fn Job.tick(edit self) {
 
 pub fn Job.finish_flush(edit self) {
   claim terminates
-  claim @district == old @district and @barrels_used() == old @barrels_used()
+  claim @district == old @district and @quota == old @quota
+  claim @barrels_used() == old @barrels_used()
   claim @stage() != :flushing
   claim if old @running() is some(flush) {
     flush.outcome() is some(ended) and @flushes == old @earlier_flushes() + [ended]
@@ -216,8 +260,12 @@ pub fn Job.finish_flush(edit self) {
 // Takes back the latest flush, even if it's still running.
 pub fn Job.undo(edit self) {
   claim @district == old @district and @flushes == old @earlier_flushes()
+  spec usual = old @district.contract.quota
+  claim @quota == if @silt().trapped < usual { usual } else { old @quota }
 
   _ = @flushes.pop()
+  trapped = @flushes.last()?.silt.trapped else @district.silt.trapped
+  if trapped < @district.contract.quota { @quota = @district.contract.quota }
 }
 
 // All the flushes but the latest.

@@ -1,6 +1,6 @@
 import ./ball { Ball }
 import ./flush { Barrels }
-import ./samples { forked }
+import ./samples { duchess, forked }
 
 // The sample has 160 units in its main tunnels and 50 in the drain.
 fn hired(quota: Int = 100, spill_limit: Int = 999, water_limit: Int = 999) -> Job {
@@ -95,4 +95,31 @@ test "the quota can be met exactly, and by the last flush" {
     job.play(:duchess, 60)
     expect job.stage() == stage
   }
+}
+
+// These two flushes end with 47 and 121 units in the trap.
+const two_flushes: List<Plan> = [duchess(0, 20), duchess(0, 100)]
+
+test "a job that was played to a higher quota keeps it just where its result turns on that" {
+  for (count, was, now, stage, quota) in [
+    (0, 100, 47, Stage.planning, 47),
+    (1, 100, 48, :planning, 48),
+    (1, 100, 47, :planning, 100),
+    (2, 121, 48, :won, 48),
+    (2, 121, 47, :won, 121),
+    (2, 122, 121, :lost, 122),
+    (2, 200, 150, :lost, 200),
+  ] {
+    job = Job.restore(hired(quota: now).district, two_flushes[..count], was)
+    expect job.plans() == two_flushes[..count] and job.stage() == stage and job.quota == quota
+  }
+}
+
+test "a job keeps its higher quota through Undo, until it's short of the contract's" {
+  var job = Job.restore(hired(quota: 47).district, two_flushes, 121)
+  job.undo()
+  expect job.stage() == :planning and job.quota == 121
+  expect job.after(duchess(0, 10)).stage() == :lost
+  job.undo()
+  expect job == hired(quota: 47) and job.after(duchess(0, 20)).stage() == :won
 }

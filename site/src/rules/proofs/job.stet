@@ -9,7 +9,7 @@ pub fn skipping_matches_watching(job: Job, ticks: Int) -> Bool {
   var skipped = job, watched = job
   skipped.finish_flush()
   for _ in 0..ticks {
-    invariant watched.earlier_flushes() == job.earlier_flushes()
+    invariant watched.quota == job.quota and watched.earlier_flushes() == job.earlier_flushes()
     invariant watched.flushes.last()?.outcome() == job.flushes.last()?.outcome()
 
     watched.tick()
@@ -28,6 +28,7 @@ pub fn undo_puts_everything_back(job: Job, plan: Plan, ticks: Int, is_skipped: B
   played.open_gate(plan)
   for _ in 0..ticks {
     invariant played.district == job.district and played.earlier_flushes() == job.flushes
+    invariant played.quota == job.quota
 
     played.tick()
   }
