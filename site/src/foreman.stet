@@ -9,7 +9,7 @@ pub view Foreman() {
   <div class="foreman">
     // His advice is kept in a view that starts over at each position, so it's never out of date.
     if game.stage != :flushing and game.job.stars() < 3 {
-      <Consultation key={(game.district_index, game.job.plans())}/>
+      <Consultation key={(game.district_index, game.job.plans(), game.job.quota)}/>
     }
   </div>
 }

@@ -9,7 +9,7 @@ import ./saved
 pub const longest_frame = 250.0
 
 // Every district keeps its job while the player looks at another.
-var jobs: List<Job> = districts.map(district => Job.replay(district, saved.plans(district)))
+var jobs: List<Job> = districts.map(saved.job_of)
 
 // The page opens at the first district that hasn't been won.
 pub var district_index: Int = districts.find_where(it => saved.best_stars(it.name) == 0) else 0
@@ -77,12 +77,12 @@ pub fn start_over() {
 
 pub fn undo_start_over() {
   saved.undo_start_over(@district)
-  @jobs[@district_index] = Job.replay(@district, saved.plans(@district))
+  @jobs[@district_index] = saved.job_of(@district)
 }
 
 pub fn bring_back_best_job() {
   saved.bring_back(@best_job else return)
-  @jobs[@district_index] = Job.replay(@district, saved.plans(@district))
+  @jobs[@district_index] = saved.job_of(@district)
 }
 
 // A job may be won by watching, by Skip, or by a reload that plays its last flush to the end.
@@ -102,11 +102,13 @@ task note_flushes {
 
 // Without this, a move in this tab would save over the flushes that were made in another.
 task follow_other_tabs {
-  restart on districts.map(district => saved.plans(district))
+  restart on districts.map(district => (saved.plans(district), saved.quota(district)))
 
   for index, district in districts {
-    plans = saved.plans(district)
-    if plans != @jobs[index].plans() { @jobs[index] = Job.replay(district, plans) }
+    shown = (@jobs[index].plans(), @jobs[index].quota)
+    if shown != (saved.plans(district), saved.quota(district)) {
+      @jobs[index] = saved.job_of(district)
+    }
   }
 }
 

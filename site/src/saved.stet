@@ -33,21 +33,32 @@ pub fn record_stars(job: Job) {
 }
 
 // What Start over took from a district.
-data Cleared { flushes: List<Plan>, draft: Plan? }
+data Cleared { flushes: List<Plan>, draft: Plan?, quota: Int? = none }
 Cleared is Json
 
 // By each district's name, the plans of the flushes that have been made, the one that's being made
-// for the next, and what Undo start over would bring back. They have a slot of their own, so that
-// damage to them costs no stars.
+// for the next, what Undo start over would bring back, and the quota that the flushes were played
+// to. They have a slot of their own, so that damage to them costs no stars.
 data Work {
   flushes: Map<Text, List<Plan>> = Map(),
   drafts: Map<Text, Plan> = Map(),
   cleared: Map<Text, Cleared> = Map(),
+  quotas: Map<Text, Int> = Map(),
 }
 
 Work is Json
 
-// Every district but the named one has the flushes, the plan and the way back that it had.
+// Earlier pages saved no quota, and a damaged one is no better than none.
+fn Work.quota(self, district: District) -> Int {
+  usual = district.contract.quota
+  if @quotas.get(district.name) == usual { usual } else { district.first_quota() }
+}
+
+fn Work.job(self, district: District) -> Job {
+  Job.restore(district, @flushes.get(district.name) else [], @quota(district))
+}
+
+// Every district but the named one has the flushes, plan, way back and quota that it had.
 spec fn Work.keeps_others(self, earlier: Work, name: Str) -> Bool {
   every other: Text { other == name or @agrees_on(earlier, other) }
 }
@@ -56,6 +67,7 @@ spec fn Work.agrees_on(self, earlier: Work, name: Str) -> Bool {
   @flushes.get(name) == earlier.flushes.get(name)
     and @drafts.get(name) == earlier.drafts.get(name)
     and @cleared.get(name) == earlier.cleared.get(name)
+    and @quotas.get(name) == earlier.quotas.get(name)
 }
 
 spec fn Work.has_flushes(self, name: Str) -> Bool {
@@ -63,12 +75,13 @@ spec fn Work.has_flushes(self, name: Str) -> Bool {
 }
 
 // Once a gate has opened, there's no going back to what Start over took.
-fn Work.keep_flushes(edit self, name: Str, plans: [Plan]) {
+fn Work.keep_flushes(edit self, name: Str, plans: [Plan], quota: Int) {
   claim @keeps_others(old self, name) and identical(@drafts, old @drafts)
-  claim @flushes.get(name) == plans
+  claim @flushes.get(name) == plans and @quotas.get(name) == quota
   claim @cleared.get(name) == if plans.is_empty() { (old @cleared).get(name) } else { none }
 
   @flushes[name] = plans
+  @quotas[name] = quota
   if not plans.is_empty() { _ = @cleared.swap_remove(name) }
 }
 
@@ -83,7 +96,7 @@ fn Work.start_over(edit self, name: Str, first: Plan) {
 
   flushes = @flushes.get(name) else return
   if flushes.is_empty() { return }
-  @cleared[name] = Cleared { flushes, draft: @drafts.get(name) }
+  @cleared[name] = Cleared { flushes, draft: @drafts.get(name), quota: @quotas.get(name) }
   @flushes[name] = []
   @drafts[name] = first
 }
@@ -92,26 +105,29 @@ fn Work.undo_start_over(edit self, name: Str) {
   claim @keeps_others(old self, name) and not @cleared.has(name)
   claim (old @cleared).has(name) or @agrees_on(old self, name)
 
-  Cleared { flushes, draft } = @cleared.swap_remove(name) else return
+  Cleared { flushes, draft, quota } = @cleared.swap_remove(name) else return
   @flushes[name] = flushes
   if draft is some(plan) { @drafts[name] = plan } else { _ = @drafts.swap_remove(name) }
+  if quota is some(units) { @quotas[name] = units } else { _ = @quotas.swap_remove(name) }
 }
 
 // Another tab may just have opened the gate, and its flush mustn't be replaced.
-fn Work.bring_back(edit self, name: Str, plans: [Plan]) {
+fn Work.bring_back(edit self, name: Str, plans: [Plan], quota: Int) {
   claim @keeps_others(old self, name)
   claim if old @has_flushes(name) {
     identical(self, old self)
   } else {
-    @flushes.get(name) == plans and (plans.is_empty() or not @cleared.has(name))
+    @flushes.get(name) == plans
+      and @quotas.get(name) == quota
+      and (plans.is_empty() or not @cleared.has(name))
   }
 
-  if @flushes.get(name)?.is_empty() else true { @keep_flushes(name, plans) }
+  if @flushes.get(name)?.is_empty() else true { @keep_flushes(name, plans, quota) }
 }
 
-// Start over and then Undo start over puts back the district's flushes and plan, whatever plan was
-// chosen in between. A claim can't make a call that edits, so this plays the moves and is proved to
-// return true. The page never calls it.
+// Start over and then Undo start over puts back the district's flushes, plan and quota, whatever
+// plan was chosen in between. A claim can't make a call that edits, so this plays the moves and is
+// proved to return true. The page never calls it.
 pub fn start_over_loses_nothing(earlier: Work, name: Str, first: Plan, chosen: Plan?) -> Bool {
   claim result
 
@@ -122,14 +138,17 @@ pub fn start_over_loses_nothing(earlier: Work, name: Str, first: Plan, chosen: P
   later.undo_start_over(name)
   later.flushes.get(name) == earlier.flushes.get(name)
     and later.drafts.get(name) == earlier.drafts.get(name)
+    and later.quotas.get(name) == earlier.quotas.get(name)
 }
 
 live work = storage.slot("sewer-ball-work", Work {})
 
 pub fn plans(district: District) -> List<Plan> { @work.value.flushes.get(district.name) else [] }
+pub fn quota(district: District) -> Int { @work.value.quota(district) }
+pub fn job_of(district: District) -> Job { @work.value.job(district) }
 
 pub fn keep_flushes(job: Job) {
-  @work.change(it => it.keep_flushes(job.district.name, job.plans()))
+  @work.change(it => it.keep_flushes(job.district.name, job.plans(), job.quota))
 }
 
 // Clears a district's flushes, and leaves `first` in its planner.
@@ -145,9 +164,9 @@ pub fn bring_back(job: Job) {
   name = job.district.name
   @work.change(it => {
     // Saved flushes that can't be played aren't in the logbook, so they mustn't stand in the way.
-    playable = Job.replay(job.district, it.flushes.get(name) else []).plans()
-    it.keep_flushes(name, playable)
-    it.bring_back(name, job.plans())
+    playable = it.job(job.district)
+    it.keep_flushes(name, playable.plans(), playable.quota)
+    it.bring_back(name, job.plans(), job.quota)
   })
 }
 

@@ -9,6 +9,7 @@ part proofs/job
 pub data Contract { flushes: Int, quota: Int, spill_limit: Int, water_limit: Int }
 
 // `entrances` are the junctions that have a gate, and `foremans_job` is one way to win three stars.
+// `earlier_quota` is what earlier pages asked for, if that was more than the contract does.
 pub data District {
   name: Text,
   story: Text,
@@ -17,7 +18,10 @@ pub data District {
   entrances: List<Int>,
   contract: Contract,
   foremans_job: List<Plan> = [],
+  earlier_quota: Int? = none,
 }
+
+pub fn District.first_quota(self) -> Int { @earlier_quota else @contract.quota }
 
 // Plans are put in order by ball, smallest first, and then by gate and by barrels.
 pub fn District.rank(self, plan: Plan) -> (Int, Int, Int) {

@@ -28,7 +28,7 @@ pub fn Notebook.note(edit self, job: Job) {
   }
 
   // Only a better win takes the best job's place.
-  spec is_best = job.stage() == :won and beats(job, Job.replay(job.district, old @best))
+  spec is_best = job.stage() == :won and beats(job, replay_win(job.district, old @best))
   claim @best == if is_best { job.plans() } else { old @best }
 
   plans = job.plans()
@@ -37,7 +37,17 @@ pub fn Notebook.note(edit self, job: Job) {
     if not @tries.has(made) { @tries.push(made) }
   }
 
-  if job.stage() == :won and beats(job, Job.replay(job.district, @best)) { @best = plans }
+  if job.stage() == :won and beats(job, replay_win(job.district, @best)) { @best = plans }
+}
+
+// A win needs no quota saved with it. One under today's quota stops as soon as that's met, so plans
+// that go on to meet an earlier quota were played to that one.
+fn replay_win(district: District, plans: [Plan]) -> Job {
+  spec earlier = Job.restore(district, plans, district.first_quota())
+  claim result == if earlier.stage() == :won { earlier } else { Job.replay(district, plans) }
+
+  job = Job.restore(district, plans, district.first_quota())
+  if job.stage() == :won { job } else { Job.replay(district, plans) }
 }
 
 // The better job has more stars, or else used fewer barrels, or else spilled less.
@@ -57,10 +67,10 @@ fn beats(job: Job, other: Job) -> Bool {
 
 // This is none until there has been a win, or if what's saved is damaged and doesn't win.
 pub fn Notebook.best_job(self, district: District) -> Job? {
-  claim (result is not none) == (Job.replay(district, @best).stage() == :won)
-  claim if result is some(job) { job == Job.replay(district, @best) }
+  claim (result is not none) == (replay_win(district, @best).stage() == :won)
+  claim if result is some(job) { job == replay_win(district, @best) }
 
-  job = Job.replay(district, @best)
+  job = replay_win(district, @best)
   if job.stage() == :won { job } else { none }
 }
 

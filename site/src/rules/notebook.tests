@@ -79,6 +79,17 @@ test "only a win is a best job, and any win replaces a damaged one" {
   expect book.best == [duchess(0, 100)]
 }
 
+test "a best job that was won under an earlier quota keeps its flushes, until a better win" {
+  // The Duchess traps 110 with 50 barrels.
+  eased = District { ..districts[0].with_quota(100), earlier_quota: 300 }
+  var book = notebook_of(0, [[duchess(0, 50), duchess(0, 60)]])
+  best = book.best_job(eased) else panic("the win was lost")
+  expect best.plans() == [duchess(0, 50), duchess(0, 60)] and best.quota == 300
+  job = Job.replay(eased, [duchess(0, 50)])
+  book.note(job)
+  expect book.best_job(eased) == job and job.quota == 100
+}
+
 // The player's side of it: however jobs are played, what the notebook shows is what was seen.
 test "no job loses a try or makes the best one worse, and each plays again as it did" (
   jobs: List<List<(Ball, Barrels)>>,
