@@ -77,8 +77,15 @@ test "he leads a job that has strayed back to his own" {
   for plan in ["Duchess A 35", "Bulldog C 25", "Terrier B 50"] { play(tab, plan) }
   expect ask(tab) == "“Take back 1 flush, and ask me again.”"
   tab.click("Undo")
-  expect obey(tab) == "Bulldog A 75" and ask(tab) == "“Send the Bulldog in at gate C.”"
-  expect obey(tab) == "Bulldog C 30" and figures(tab) == ["606", "60", "165"]
+  expect ask(tab) == "“Send the Bulldog in at gate A.”"
+  expect obey(tab) == "Bulldog A 70" and figures(tab) == ["565", "65", "130"]
+}
+
+test "in The Grand Collector he wins in three flushes, with less water than his own job takes" {
+  tab = open_game()
+  tab.click("The Grand Collector")
+  for plan in ["Duchess A 35", "Bulldog C 25", "Bulldog A 70"] { expect obey(tab) == plan }
+  expect figures(tab) == ["565", "65", "130"] and tab.count(css(".report .lit")) == 3
 }
 
 test "his advice goes when another tab flushes, and doesn't come back with Undo" {

@@ -161,12 +161,12 @@ test "the last district lists each room's spill, and its win leads nowhere" {
   tab.click("The Grand Collector")
   flush(tab, 35)
   tab.click("Bulldog, 44 inches")
-  for (gate, barrels) in [("Gate C", 25), ("Gate A", 75), ("Gate C", 30)] {
+  for (gate, barrels) in [("Gate C", 25), ("Gate A", 75)] {
     tab.click(gate)
     flush(tab, barrels)
   }
 
-  expect figures(tab) == ["606", "60", "165"] and report(tab)[0] == "A splendid job!"
+  expect figures(tab) == ["561", "60", "135"] and report(tab)[0] == "A splendid job!"
   expect tab.texts(css(".spill")) == ["13 units in the bakery", "47 units in the wine cellar"]
   expect not tab.is_visible("Next district")
 }

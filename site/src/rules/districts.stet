@@ -207,12 +207,12 @@ fn grand_collector() -> District {
     sewer,
     silt,
     entrances: [0, 2, 3],
-    contract: Contract { flushes: 4, quota: 600, spill_limit: 65, water_limit: 180 },
+    contract: Contract { flushes: 4, quota: 550, spill_limit: 65, water_limit: 180 },
     foremans_job: [
       Plan { ball: :duchess, entrance: 0, barrels: 35 },
       Plan { ball: :bulldog, entrance: 3, barrels: 25 },
       Plan { ball: :bulldog, entrance: 0, barrels: 75 },
-      Plan { ball: :bulldog, entrance: 3, barrels: 30 },
     ],
+    earlier_quota: 600,
   }
 }

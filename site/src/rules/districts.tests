@@ -10,7 +10,7 @@ const solutions: List<List<(Ball, Int, Barrels)>> = [
   [(:terrier, 0, 55), (:duchess, 0, 70)],
   [(:terrier, 0, 55), (:bulldog, 1, 45), (:duchess, 2, 25)],
   [(:duchess, 0, 40), (:duchess, 0, 60)],
-  [(:duchess, 0, 35), (:bulldog, 2, 25), (:bulldog, 0, 75), (:bulldog, 2, 30)],
+  [(:duchess, 0, 35), (:bulldog, 2, 25), (:bulldog, 0, 75)],
 ]
 
 fn played(district: District, moves: [(Ball, Int, Barrels)]) -> Job {
@@ -82,14 +82,16 @@ test "any job can be made again from its plans" (choice: u8, moves: List<(Ball, 
 // and can turn a win into an unfinished job. The tests below fail when that would happen. Change
 // their figures only if you mean to change the jobs that people have saved.
 
-// A district's name, and a checksum each of how it's built and of how its jobs play.
-const as_saved: List<(Text, u32, u32)> = [
-  ("Mudlark Lane", 996564723, 2813903561),
-  ("Pudding Row", 778397812, 2591238112),
-  ("Tanners' Loop", 1891968944, 1390894095),
-  ("Bath Street", 304720999, 2061751450),
-  ("Sexton's Close", 1979764588, 2220937896),
-  ("The Grand Collector", 3202761228, 2934547915),
+// A district's name, a quota that it has had, and a checksum each of how it's built and of how the
+// jobs that were played to that quota come back.
+const as_saved: List<(Text, Int, u32, u32)> = [
+  ("Mudlark Lane", 300, 996564723, 2813903561),
+  ("Pudding Row", 280, 778397812, 2591238112),
+  ("Tanners' Loop", 600, 1891968944, 1390894095),
+  ("Bath Street", 590, 304720999, 2061751450),
+  ("Sexton's Close", 350, 1979764588, 2220937896),
+  ("The Grand Collector", 600, 3202761228, 2934547915),
+  ("The Grand Collector", 550, 2981207015, 1848572576),
 ]
 
 // Jobs are saved under their district's name.
@@ -134,7 +136,7 @@ fn result_of(job: Job) -> Text {
 }
 
 // Every plan that the planner offers opens one job, and others follow it until the job is over.
-fn play_checksum(district: District) -> u32 {
+fn play_checksum(district: District, quota: Int) -> u32 {
   var plans = List<Plan>(), sum = u32(0)
   for ball in Ball.all {
     for entrance in district.entrances {
@@ -144,8 +146,8 @@ fn play_checksum(district: District) -> u32 {
 
   for first in 0..plans.size {
     // The stride is a prime, so that a job mixes balls, gates and amounts of water.
-    job = Job.replay(district, List.filled_by(8, turn => plans[(first + 23 * turn) % plans.size]))
-    sum = crc.crc32(sum, result_of(job))
+    moves = List.filled_by(8, turn => plans[(first + 23 * turn) % plans.size])
+    sum = crc.crc32(sum, result_of(Job.restore(district, moves, quota)))
   }
 
   sum
@@ -157,16 +159,24 @@ fn warning(name: Str, checksum: u32, was: u32) -> Text? {
 }
 
 test "saved jobs will change unless each district is built as it was" {
-  warnings =
-    as_saved.filter_map(((name, was, _)) => warning(name, build_checksum(named(name)), was))
+  warnings = as_saved.filter_map(((name, quota, was, _)) => {
+    warning(name, build_checksum(named(name).with_quota(quota)), was)
+  })
+
   expect warnings.join(" ") == ""
 
-  // A new district needs its checksums too.
-  expect districts.size == as_saved.size
+  // A new district or quota needs its checksums too, and no quota's jobs may be left behind.
+  expect as_saved.map(row => (row.0, row.1)) == districts.flat_map(district => {
+    earlier = if district.earlier_quota is some(quota) { [(district.name, quota)][..] } else { [] }
+    earlier + [(district.name, district.contract.quota)]
+  })
 }
 
 test "saved jobs will change unless each district plays as it did" {
-  warnings = as_saved.filter_map(((name, _, was)) => warning(name, play_checksum(named(name)), was))
+  warnings = as_saved.filter_map(((name, quota, _, was)) => {
+    warning(name, play_checksum(named(name), quota), was)
+  })
+
   expect warnings.join(" ") == ""
 }
 

@@ -34,7 +34,7 @@ test "the foreman's own jobs are the ticket's" {
     [terrier(0, 55), duchess(0, 70)],
     [terrier(0, 55), bulldog(1, 45), duchess(4, 25)],
     [duchess(0, 40), duchess(0, 60)],
-    [duchess(0, 35), bulldog(3, 25), bulldog(0, 75), bulldog(3, 30)],
+    [duchess(0, 35), bulldog(3, 25), bulldog(0, 75)],
   ]
 }
 
