@@ -164,7 +164,7 @@ aside section, .planner, .strip, .best {
 .tally .broken .bar > div { background: var(--bad) }
 .tally .broken :is(.star, strong) { color: var(--bad) }
 .tally p { margin: 0 }
-.spill { font-size: 0.87rem }
+.spill, .earlier { font-size: 0.87rem }
 .census { font-size: 0.78rem; font-variant-numeric: tabular-nums }
 
 .books { display: grid; grid-template-columns: minmax(0, 1fr); gap: 16px; container-type: inline-size; isolation: isolate }

@@ -29,6 +29,11 @@ pub view Tally() {
         unit="barrels"
       />
     </ul>
+    if game.job.quota != @terms.quota {
+      <p class="earlier">
+        "This job began when the quota was {game.job.quota}. Start over, and it's {@terms.quota}."
+      </p>
+    }
     for spill in game.district.sewer.spills(@silt) key spill.place {
       <p class="spill bad">"{spill.units.with_noun("unit", "units")} in the {spill.place.title}"</p>
     }

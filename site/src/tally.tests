@@ -1,6 +1,6 @@
 // The Grand Collector's contract, whose quota was eased from 600 units to 550.
 import test_tabs { BrowserTab, css }
-import ./helpers { best_job, color_at, figures, is_silt, open_game, play }
+import ./helpers { best_job, color_at, figures, is_silt, listed_tries, open_game, play }
 
 with test_tabs
 
@@ -76,4 +76,127 @@ test "Tanners' Loop still asks for 600 units" {
   tab = played("Tanners' Loop", "Terrier A 55, Duchess A 65")
   expect terms(tab)[0] == "Trap at least 600 units"
   expect figures(tab) == ["629", "10", "120"] and stars(tab) == 3
+}
+
+// Plans as the page has always saved them.
+fn as_json(plans: Str) -> Text {
+  saved = plans.split_text(", ").list().map(plan => {
+    [ball, gate, barrels] =
+      plan.lower_ascii().words().list().map(it => Text(it)) else panic("that isn't a plan")
+    entrance = match gate {
+      "a" => 0
+      "b" => 2
+      else => 3
+    }
+
+    "\{\"ball\":\"{ball}\",\"entrance\":{entrance},\"barrels\":{barrels}}"
+  })
+
+  `[` + saved.join(",") + `]`
+}
+
+// Opens what a page whose quota was 600 saved.
+fn open_earlier(key: Str, text: Str) -> BrowserTab {
+  tab = open_game()
+  tab.store(:local, key, text, is_heard: false)
+  reload(tab)
+  tab
+}
+
+fn earlier_job(plans: Str) -> BrowserTab {
+  flushes = `{"The Grand Collector":` + as_json(plans) + "}"
+  open_earlier("sewer-ball-work", `{"flushes":` + flushes + `,"drafts":{},"cleared":{}}`)
+}
+
+// The quota, the figures, the stars and the verdict. A quota of 600 comes with its reason.
+fn standing(tab: BrowserTab) -> Text {
+  quota = terms(tab)[0].replace("Trap at least ", "")
+  expect tab.is_visible("This job began when the quota was 600. Start over, and it's 550.")
+    == (quota == "600 units")
+  "{quota}: {figures(tab).join(" ")}, {stars(tab)} stars. {verdict(tab)}"
+}
+
+const old_win = "Duchess A 35, Bulldog C 25, Bulldog A 75, Bulldog C 30"
+const old_win_standing = "600 units: 606 60 165, 3 stars. A splendid job!"
+
+const earlier_jobs: List<(Text, Text)> = [
+  (old_win, old_win_standing),
+  (greedy_job, "600 units: 589 61 225, 0 stars. Out of flushes, and 11 units short"),
+  (
+    "Bulldog A 55, Bulldog C 30, Duchess A 100, Bulldog C 100",
+    "600 units: 549 75 285, 0 stars. Out of flushes, and 51 units short",
+  ),
+  ("Duchess A 35, Bulldog C 25, Bulldog A 75", "600 units: 561 60 135, 0 stars. 1 flush left"),
+  // These two have the same result under either quota.
+  ("Duchess A 35", "550 units: 2 15 35, 0 stars. 3 flushes left"),
+  (
+    "Duchess A 35, Bulldog C 25, Terrier B 25, Bulldog A 70",
+    "550 units: 611 147 155, 2 stars. The quota is met, but too much was spilled",
+  ),
+]
+
+test "a job that was saved under 600 keeps its result, also through Undo start over" {
+  set_time_limit(120s)
+  (plans, expected) = earlier_jobs[each(0..earlier_jobs.size)]
+  tab = earlier_job(plans)
+  expect standing(tab) == expected
+  expect tab.count(css("nav .lit")) == stars(tab) and best_job(tab).is_empty() == (stars(tab) == 0)
+  tab.click("Start over")
+  expect standing(tab) == "550 units: 0 0 0, 0 stars. 4 flushes left"
+  reload(tab)
+  tab.click("Undo start over")
+  expect standing(tab) == expected
+  reload(tab)
+  expect standing(tab) == expected
+}
+
+test "a job that kept 600 is played on and drawn by it, until Undo takes it under 550" {
+  tab = earlier_job(old_win)
+  tab.click("Undo")
+  reload(tab)
+  expect standing(tab) == "600 units: 561 60 135, 0 stars. 1 flush left"
+  expect not is_full_to_the_line(tab) and tab.count(css(".tally .lit")) == 0
+  expect listed_tries(tab).size == 1
+  play(tab, "Bulldog C 30")
+  expect standing(tab) == old_win_standing
+  for _ in 0..2 { tab.click("Undo") }
+  expect terms(tab)[0] == "Trap at least 550 units"
+  play(tab, "Bulldog A 75")
+  reload(tab)
+  expect standing(tab) == "550 units: 561 60 135, 3 stars. A splendid job!"
+  expect best_job(tab)[2] == "Trapped 561, spilled 60, used 135 barrels"
+}
+
+test "a best job that was won under 600 is listed and brought back whole" {
+  book = `{"The Grand Collector":{"tries":[],"best":` + as_json(old_win) + "}}"
+  tab = open_earlier("sewer-ball-notebooks", `{"notebooks":` + book + "}")
+  expect best_job(tab) == ["3", old_win, "Trapped 606, spilled 60, used 165 barrels"]
+  tab.click("Bring back best job")
+  expect standing(tab) == old_win_standing
+  reload(tab)
+  expect standing(tab) == old_win_standing
+}
+
+test "a job that was cleared under 600 comes back whole" {
+  cleared = `{"The Grand Collector":{"flushes":` + as_json(old_win) + `,"draft":null}}`
+  tab = open_earlier("sewer-ball-work", `{"flushes":{},"drafts":{},"cleared":` + cleared + "}")
+  tab.click("Undo start over")
+  expect standing(tab) == old_win_standing
+}
+
+test "a tab follows another that plays the same flushes to the new quota" {
+  first = earlier_job(greedy_job)
+  second = open_game()
+  second.click("The Grand Collector")
+  second.click("Undo")
+  play(second, "Bulldog C 30")
+  won = "550 units: 589 61 225, 2 stars. The quota is met, but too much water was used"
+  expect standing(first) == won and standing(second) == won
+
+  // A tab that was asleep hears only the last of those saves.
+  saved = first.stored(:local, "sewer-ball-work") else panic("nothing was saved")
+  first.store(:local, "sewer-ball-work", saved.replace("550", "600"))
+  expect stars(first) == 0
+  first.store(:local, "sewer-ball-work", saved)
+  expect standing(first) == won
 }

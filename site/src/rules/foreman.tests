@@ -110,6 +110,25 @@ test "from any position he says what the plain rules do, and that ends in three 
   job = Job.replay(district, own[..followed % own.size] + astray)
   if job.stars() < 3 { expect advise(job) == model_advice(district, job.plans()) }
   expect obey(job).stars() == 3
+
+  // An earlier page may have played these flushes to a higher quota.
+  if district.earlier_quota is some(quota) {
+    expect obey(Job.restore(district, own[..followed % (own.size + 1)] + astray, quota)).stars()
+      == 3
+  }
+}
+
+test "from a job that was played to 600 units, doing as he says ends in three stars" {
+  set_time_limit(120s)
+  begun: List<Plan> = each(
+    [duchess(0, 35), bulldog(3, 25), bulldog(0, 75)],
+    [duchess(0, 35), bulldog(3, 25), bulldog(0, 100)],
+    [bulldog(0, 65), bulldog(3, 30), duchess(0, 100)],
+  )
+  expect obey(Job.restore(districts[5], begun, 600)).stars() == 3
+  for last in [bulldog(3, 10), bulldog(3, 30), bulldog(3, 100), terrier(2, 50)] {
+    expect obey(Job.restore(districts[5], begun + [last], 600)).stars() == 3
+  }
 }
 
 fn lenient(quota: Int) -> Contract {
