@@ -170,8 +170,15 @@ aside section, .planner, .strip, .best {
 .books { display: grid; grid-template-columns: minmax(0, 1fr); gap: 16px; container-type: inline-size; isolation: isolate }
 .books h3 { margin: 0; font: 700 1.1rem / 1.3 var(--font-heading) }
 
-/* The box ends partway through a row, which shows that it scrolls. */
-.tries { max-height: 17rem }
+.tried { position: relative }
+.tried > header { display: flex; align-items: center; justify-content: space-between }
+.tries { max-height: 17rem; scroll-padding-bottom: 44px }
+.more { display: flex; align-items: center; gap: 4px; margin: 0; color: var(--brass); font-size: 0.9rem; font-weight: 600 }
+
+/* While there are rows below, the foot of the list fades out over an arrowhead. */
+.goes-on::before, .goes-on::after { content: ""; position: absolute; z-index: 2; pointer-events: none }
+.goes-on::before { inset: auto 0 0; height: 44px; background: linear-gradient(transparent, #161212 85%) }
+.goes-on::after { inset: auto auto 4px calc(50% - 6px); width: 12px; height: 12px; border: solid var(--brass); border-width: 0 3px 3px 0; rotate: 45deg }
 
 /* Where the logbook and the tries are narrow, what happened goes on a second line of each row. */
 @container (width < 600px) {

@@ -126,7 +126,7 @@ test "watching to the end shows just what skipping does, and Undo brings back th
 
   // All that's new is what the notebook has learned.
   noted = [
-    "Tried from here",
+    "Tried from here (1)",
     "Ball Gate What happened Barrels Trapped Spilled",
     "[Duchess A 20] A It ran out of water after 25 feet. 20 0 1",
   ]

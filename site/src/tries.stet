@@ -1,4 +1,6 @@
 // The notebook's tries from this position. Pressing one puts its plan in the planner.
+import browser
+import icons { Icon }
 import extra/data_table
 import ./game
 import ./logbook { entry_of, facts }
@@ -9,11 +11,31 @@ pub view Tries() {
   live all_at_once = data_table.Query { page_size: max(@entries.size, 1) }
   live table =
     data_table.table(@entries, it => "{it.ball} {it.gate} {it.barrels}", facts(), @all_at_once)
+  var rows_below = 0
+
+  // A browser may hide its scroll bars, so the page itself says that the list goes on.
+  fn watch(box: HTMLElement) {
+    observer = ResizeObserver(_ => @rows_below = count_below(box))
+    observer.observe(box)
+    observer.observe(box.query_selector("table") else panic("the box has no table"))
+    box.on_scroll(_ => @rows_below = count_below(box))
+  }
 
   if not @entries.is_empty() {
-    <section>
-      <h3>"Tried from here"</h3>
-      <data_table.Table table={@table} label="Tries" class="tries" cards={false}>
+    <section class="tried" class.goes-on={@rows_below > 0}>
+      <header>
+        <h3>"Tried from here ({@entries.size})"</h3>
+        if @rows_below > 0 {
+          <p class="more">"{@rows_below} more below"<Icon name={icons.arrow_down}/></p>
+        }
+      </header>
+      <data_table.Table
+        table={@table}
+        label="Tries"
+        class="tries"
+        cards={false}
+        on.mount={watch(element)}
+      >
         view cell(entry, field) {
           if field == "ball" {
             <button
@@ -31,4 +53,13 @@ pub view Tries() {
       </data_table.Table>
     </section>
   }
+}
+
+// A row has at least this many blank pixels under its text.
+const row_padding = 5.0
+
+// The rows whose text is cut off by the foot of the box, or lies beyond it.
+fn count_below(box: HTMLElement) -> Int {
+  foot = box.get_bounding_client_rect().bottom + row_padding
+  box.query_selector_all("tbody tr").count(row => row.get_bounding_client_rect().bottom > foot)
 }

@@ -6,14 +6,14 @@ with test_tabs
 
 test "tries outlast Undo and a reload, once each and in order, and a press plans one again" {
   tab = open_game()
-  expect not tab.is_visible("Tried from here")
+  expect tab.texts(css("h3")).is_empty()
   for plan in ["Duchess A 50", "Duchess A 45", "Terrier A 55", "Duchess A 50"] {
     play(tab, plan)
     tab.click("Undo")
   }
 
   tab.reload()
-  expect tab.is_visible("Tried from here")
+  expect tab.is_visible("Tried from here (3)")
     and listed_tries(tab) == [
       "Terrier A It ran out of water after 38 feet. 55 1 14",
       "Duchess A It ran out of water after 53 feet. 45 45 7",
@@ -73,6 +73,41 @@ test "a press anywhere on a try's row brings back its gate too" {
   expect planned(tab) == "Bulldog B 15"
 }
 
+// The heading, and what's said beside it once the page has been laid out.
+fn heading(tab: BrowserTab) -> List<Text> {
+  wait(500ms)
+  said = tab.texts(css(".tried > header > *"))
+  expect tab.count(css(".goes-on")) == said.size - 1
+  said
+}
+
+test "the heading counts the tries, and says how many are below for as long as any are" {
+  set_time_limit(120s)
+  tab = open_game()
+
+  // The box has room for five whole rows on a desktop, and four on a phone.
+  (width, below) = each((1280, "6 more below"), (390, "7 more below"))
+  tab.resize(width, 800)
+  for barrels in 10..=60 by 5 {
+    flush(tab, barrels)
+    tab.click("Undo")
+    if barrels == 10 { expect heading(tab) == ["Tried from here (1)"] }
+  }
+
+  expect heading(tab) == ["Tried from here (11)", below]
+  tab.scroll_by(css(".tries"), 0.0, 1000.0)
+  expect heading(tab) == ["Tried from here (11)"]
+  tab.scroll_by(css(".tries"), 0.0, -1000.0)
+  expect heading(tab) == ["Tried from here (11)", below]
+
+  // Another position's list is shorter.
+  for _ in 0..2 { flush(tab, 10) }
+  tab.click("Undo")
+  expect heading(tab) == ["Tried from here (1)"]
+  tab.click("Undo")
+  expect heading(tab) == ["Tried from here (11)", below]
+}
+
 // Saves a try of every plan that can open The Grand Collector's second flush, after Duchess A 35.
 fn try_everything(tab: BrowserTab) {
   var saved = List<Text>()
@@ -109,6 +144,7 @@ test "a row takes two lines at most, and many tries don't push the planner or th
   rows = tab.bounding_boxes(css(".books tbody tr"))
   expect rows.size == 1 + 6 * 19 and rows.all(row => row.height <= 51.0)
   expect tab.bounding_box(css(".tries")).height <= 272.0
+  expect heading(tab)[0] == "Tried from here (114)" and tab.is_visible(css(".more"))
   for box in ["html", ".logbook", ".tries"] { expect not tab.overflows_horizontally(css(box)) }
   tab.click("Duchess A 100")
   expect planned(tab) == "Duchess A 100"
