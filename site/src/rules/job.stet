@@ -98,6 +98,7 @@ pub fn Job.restore(district: District, plans: [Plan], quota: Int) -> Job {
   spec was = Job.replay(district.with_quota(quota), plans)
   claim result.district == district and result.flushes == was.flushes
   claim result.stage() == was.stage() and result.stars() == was.stars()
+  claim if was.stage() == :lost { result.quota == quota }
   claim result.quota
     == if was.turns_on(district.contract.quota) { quota } else { district.contract.quota }
 
@@ -134,6 +135,9 @@ pub fn Job.after(self, plan: Plan) -> Job {
 pub fn Job.rewound(self, count: Int) -> Job {
   claim result.district == @district
   claim if 0 <= count <= @flushes.size { result.flushes == @flushes[..@flushes.size - count] }
+  spec usual = @district.contract.quota
+  claim if count > 0 and result.silt().trapped < usual { result.quota == usual }
+  claim result.quota == @quota or result.quota == usual
 
   var earlier = self
   for _ in 0..count { earlier.undo() }

@@ -123,3 +123,22 @@ test "a job keeps its higher quota through Undo, until it's short of the contrac
   job.undo()
   expect job == hired(quota: 47) and job.after(duchess(0, 20)).stage() == :won
 }
+
+// A move of none is an Undo. The sample's trap can take about 130 units.
+test "however a restored job is played on, it comes back the same from its plans and quota" (
+  now: u8,
+  more: u8,
+  earlier: List<Barrels>,
+  moves: List<Barrels?>,
+) {
+  district = hired(quota: 1 + now % 130).district
+  var job = Job.restore(
+    district,
+    earlier.map(barrels => duchess(0, barrels)),
+    district.contract.quota + more % 100,
+  )
+  for move in moves {
+    expect Job.restore(district, job.plans(), job.quota) == job
+    if move is some(barrels) { job.play(:duchess, barrels) } else { job.undo() }
+  }
+}
