@@ -48,3 +48,58 @@ same page shows "Duchess A 65, Trapped 334, spilled 12, used 65 barrels" for a d
 In a scratch copy, each of these slips left all 168 claims proved, so README.md now calls those
 parts only tested: playing no more than three of a job's saved plans, and stopping the current after
 a flush's 100th tick.
+
+## 2027-01-09, at a8e73d6
+
+I played the built page in Chromium, where the review above hadn't looked, and found two bugs. Both
+are in what's shown, and neither loses anything that's saved.
+
+These were right:
+
+- 349 random flushes, each skipped and then watched at 15 times the speed, ended the same both ways.
+  The silt always added up, and "Stalled", "Creeping" and "Surging" agreed with the forces.
+- Doing as the foreman says won three stars from the ends of 50 random jobs.
+- The ticket's cases 5 to 7, play by keyboard, touch at nine sizes of screen, and double taps.
+- The picture at the gates part way along a sewer, and after the largest spills that I could make.
+- Play with storage blocked, which gives the notice, and with 8,000 tries saved (0.2 s a move at most).
+- The sound, measured and not heard: it doesn't clip, and it stops with the flush or the switch.
+
+### Bug: in high-contrast mode, stars that weren't won look won, and the chosen ball isn't marked
+
+1. Turn on forced colors, as a Windows contrast theme does. I emulated `forced-colors: active`.
+2. With nothing saved, play the ticket's case 4 in The Grand Collector: Bulldog A 55, Bulldog C 30,
+   Duchess A 100 and Bulldog C 40.
+3. Go to Bath Street, and choose the Bulldog and gate B.
+
+**Right:** the win shows one star, as the ticket says, and the other five districts show none. The
+planner shows which ball and gate are chosen.
+
+**Seen:** the win shows three solid white stars, and so does the button of each district that was
+never played. Only the current district's button tells them apart. In the planner, all three balls
+and all three gates look alike, so the choice has to be read from the picture. The bars of the
+contract and of the forces are gone too, though their figures stay.
+
+### Bug: after the browser's graphics restart, the sewer vanishes and each flush is a smear
+
+1. Open Mudlark Lane in a Chromium whose canvas is drawn by the GPU. With no GPU, these flags do it:
+   `--enable-gpu --use-gl=angle --use-angle=swiftshader --enable-unsafe-swiftshader
+   --ignore-gpu-blocklist --enable-gpu-rasterization`.
+2. Restart its GPU process, as a driver's reset would. I sent DevTools' `Browser.crashGpuProcess`.
+   The canvas gets `contextlost` and then `contextrestored`.
+3. Flush Duchess A 65, and watch it.
+
+**Right:** the cutaway comes back, and shows what reached the trap and the cellar, as SPEC.md asks.
+
+**Seen:** after step 2 the street, earth, tunnels and rooms are gone, and the silt hangs on black.
+In step 3 every frame stays on the screen, which ends as dozens of balls and labels over a smear of
+silt and water. There's no notice. The figures are right, and a reload or a visit to another district
+mends the picture.
+
+### For the owner to decide
+
+- **A reload can change the district and the plan.** Win Mudlark Lane with Duchess A 65, and press
+  Next district. The planner has 65 barrels, and after a reload it has 50, though README.md says that
+  the plan is remembered. One that the player has changed is kept. A reload also opens the first
+  district with no star, even in the middle of a job in another.
+- **"Bring back best job" drops the keyboard's place.** After Enter on it, the next Tab goes to the
+  top of the page. Skip, Undo, Start over and Next district all keep the focus beside the report.
