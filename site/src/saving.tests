@@ -1,6 +1,7 @@
 // Play while storage is full, and what's saved once there's room again.
+import random
 import test_tabs { BrowserTab, css }
-import ./helpers { best_job, figures, flush, open_game, play }
+import ./helpers { best_job, figures, flush, listed_tries, open_game, planned, play }
 
 with test_tabs
 
@@ -42,4 +43,73 @@ test "a flush that can't be saved brings back a notice that was dismissed" {
   expect not tab.is_visible(notice)
   flush(tab, 30)
   expect tab.is_visible(notice)
+}
+
+const places: List<Text> = ["Mudlark Lane", "Pudding Row"]
+
+// What a tab shows of the work in one district. The planner counts once there has been a move
+// there.
+data Desk { logbook: List<Text>, plan: Text?, can_undo_start_over: Bool }
+
+fn desks(tab: BrowserTab, has_plan: [Bool]) -> List<Desk> {
+  var found = List<Desk>()
+  for at, name in places {
+    tab.click(name)
+    found.push(Desk {
+      logbook: logbook(tab),
+      plan: if has_plan[at] { planned(tab) } else { none },
+      can_undo_start_over: tab.is_visible("Undo start over"),
+    })
+  }
+
+  found
+}
+
+// Makes a move that's on offer, and gives true if it was a flush. No two flushes are alike, so
+// every move changes what there is to save.
+fn make_move(tab: BrowserTab, edit rng: random.Rng, barrels: Int) -> Bool {
+  offered = ["Undo", "Start over", "Undo start over"].filter(button => tab.is_visible(button))
+  if tab.is_enabled("Open the gate") and (offered.is_empty() or rng.below(3) > 0) {
+    before = logbook(tab)
+    flush(tab, barrels)
+    expect logbook(tab) == before + ["Duchess A {barrels}"]
+    return true
+  }
+
+  tab.click(offered[rng.below(offered.size)])
+  false
+}
+
+// Whether storage is full for each move. Either tab may make it, in either district.
+const spells = [true, false, true, true, false, false, true, true, true, false]
+
+test "in any tab, a move is saved if there's room, and a flush brings the notice if there isn't" {
+  set_time_limit(120s)
+  var rng = random.new(each(0..4)), has_plan = [false, false]
+  tabs = [open_game(), open_game()]
+  for turn, is_full in spells {
+    (side, place) = (rng.below(2), rng.below(2))
+    tab = tabs[side]
+    tab.set_storage_full(is_full)
+    if tab.is_visible(notice) { tab.click("Dismiss") }
+    tab.click(places[place])
+    was_flush = make_move(tab, edit rng, 15 + 5 * turn)
+    if is_full {
+      expect tab.is_visible(notice) or not was_flush
+      continue
+    }
+
+    expect not tab.is_visible(notice)
+    has_plan[place] = true
+    tries = listed_tries(tab)
+    shown = desks(tab, has_plan)
+
+    // A fresh visit has only what was saved. The other tab has to show that too, or its next move
+    // would be made over this one.
+    visitor = open_game()
+    expect desks(visitor, has_plan) == shown and desks(tabs[1 - side], has_plan) == shown
+    visitor.click(places[place])
+    expect tries.all(made => listed_tries(visitor).has(made))
+    visitor.close()
+  }
 }
