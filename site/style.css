@@ -201,6 +201,25 @@ aside section, .planner, .strip, .best {
 .best p { margin: 2px 0 0; font-size: 0.93rem }
 .restore { display: grid; gap: 2px }
 
+/* It has room of its own at the foot of the page, so nothing stays hidden behind it. */
+.notice {
+  position: sticky;
+  bottom: 16px;
+  z-index: 3;
+  display: flex;
+  align-items: center;
+  gap: 16px;
+  width: fit-content;
+  margin: 10px auto 0;
+  padding: 10px 16px;
+  border: 1px solid var(--bad);
+  border-radius: 8px;
+  background: var(--panel);
+  box-shadow: 0 4px 16px #000;
+}
+
+.notice button { flex: none }
+
 .help { width: min(40rem, 94vw); max-width: none }
 .help h2 { outline: none }
 .help dl { display: grid; grid-template-columns: auto 1fr; gap: 10px 16px }

@@ -11,6 +11,7 @@ import ./planner { Planner }
 import ./report { Report }
 import ./rules/districts { districts }
 import ./saved
+import ./saving { Notice }
 import ./sound
 import ./tally { Stars, Tally }
 import ./tries { Tries }
@@ -48,6 +49,7 @@ view Page() {
         <BestJob/>
       </div>
     </main>
+    <Notice/>
   </div>
 }
 

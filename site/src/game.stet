@@ -45,6 +45,7 @@ fn plan_for(job: Job, ball: Ball, barrels: Barrels) -> Plan {
 pub fn visit(index: Int) {
   @carried = (@plan.ball, @plan.barrels)
   @district_index = index
+  saved.finish_move()
 }
 
 pub fn choose(plan: Plan) { saved.keep_draft(@district, plan) }
@@ -58,10 +59,13 @@ pub fn choose_entrance(entrance: Int) {
 
 pub fn open_gate() {
   @jobs[@district_index].open_gate(@plan)
-  saved.keep_flushes(@job)
+  saved.keep_new_flush(@job)
 }
 
-pub fn skip() { @jobs[@district_index].finish_flush() }
+pub fn skip() {
+  @jobs[@district_index].finish_flush()
+  saved.finish_move()
+}
 
 // The plan that's taken back is left in the planner, since the player will want to adjust it.
 pub fn undo() {

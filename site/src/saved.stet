@@ -1,9 +1,11 @@
 // What the browser remembers between visits.
 import json { Json }
 import storage
+import ./rules/districts { districts }
 import ./rules/flush { Plan }
 import ./rules/job { District, Job }
 import ./rules/notebook { Notebook }
+import ./saving { keeper }
 
 type StarCount = Int where 0 <= it <= 3
 
@@ -141,28 +143,43 @@ pub fn start_over_loses_nothing(earlier: Work, name: Str, first: Plan, chosen: P
     and later.quotas.get(name) == earlier.quotas.get(name)
 }
 
-live work = storage.slot("sewer-ball-work", Work {})
+const work_key = "sewer-ball-work"
+live work = storage.slot(work_key, Work {}, shows_notice: false)
+
+// Two tabs' flushes can't be made into one job, so those that were saved stand.
+live work_keeper = keeper(@work, work_key, (theirs, _) => theirs)
+
+fn change_work(make_change: pure fn(edit Work)) {
+  @work_keeper.change(make_change)
+  finish_move()
+}
 
 pub fn plans(district: District) -> List<Plan> { @work.value.flushes.get(district.name) else [] }
 pub fn quota(district: District) -> Int { @work.value.quota(district) }
 pub fn job_of(district: District) -> Job { @work.value.job(district) }
 
 pub fn keep_flushes(job: Job) {
-  @work.change(it => it.keep_flushes(job.district.name, job.plans(), job.quota))
+  change_work(it => it.keep_flushes(job.district.name, job.plans(), job.quota))
+}
+
+// Each flush that can't be saved brings the notice, however often that has been dismissed.
+pub fn keep_new_flush(job: Job) {
+  keep_flushes(job)
+  if @work.has_failed { saving.raise_notice() }
 }
 
 // Clears a district's flushes, and leaves `first` in its planner.
 pub fn start_over(district: District, first: Plan) {
-  @work.change(it => it.start_over(district.name, first))
+  change_work(it => it.start_over(district.name, first))
 }
 
 pub fn can_undo_start_over(district: District) -> Bool { @work.value.cleared.has(district.name) }
 
-pub fn undo_start_over(district: District) { @work.change(it => it.undo_start_over(district.name)) }
+pub fn undo_start_over(district: District) { change_work(it => it.undo_start_over(district.name)) }
 
 pub fn bring_back(job: Job) {
   name = job.district.name
-  @work.change(it => {
+  change_work(it => {
     // Saved flushes that can't be played aren't in the logbook, so they mustn't stand in the way.
     playable = it.job(job.district)
     it.keep_flushes(name, playable.plans(), playable.quota)
@@ -177,7 +194,7 @@ pub fn draft(district: District) -> Plan? {
 }
 
 pub fn keep_draft(district: District, plan: Plan) {
-  @work.change(it => it.drafts[district.name] = plan)
+  change_work(it => it.drafts[district.name] = plan)
 }
 
 // Each district's notebook, by its name. These have a slot of their own too, so that damage to them
@@ -199,7 +216,19 @@ fn Shelf.note(edit self, job: Job) {
   @notebooks.get_or_insert(job.district.name, Notebook {}).note(job)
 }
 
-live shelf = storage.slot("sewer-ball-notebooks", Shelf {})
+fn Shelf.merged(self, other: Shelf) -> Shelf {
+  var both = self
+  for district in districts {
+    book = other.notebooks.get(district.name) else continue
+    both.notebooks.get_or_insert(district.name, Notebook {}).merge(book, district)
+  }
+
+  both
+}
+
+const shelf_key = "sewer-ball-notebooks"
+live shelf = storage.slot(shelf_key, Shelf {}, shows_notice: false)
+live shelf_keeper = keeper(@shelf, shelf_key, (theirs, mine) => theirs.merged(mine))
 
 pub fn notebook_of(district: District) -> Notebook { @shelf.value.notebook(district.name) }
 
@@ -207,22 +236,39 @@ pub fn notebook_of(district: District) -> Notebook { @shelf.value.notebook(distr
 pub fn note(job: Job) {
   var noted = notebook_of(job.district)
   noted.note(job)
-  if noted != notebook_of(job.district) { @shelf.change(it => it.note(job)) }
-}
-
-// Notes that couldn't be saved get another chance at each move, as the flushes do.
-task catch_up {
-  restart on @work.value
-
-  if @shelf.has_failed {
-    @shelf.change(_ => {})
-  }
+  if noted == notebook_of(job.district) { return }
+  @shelf_keeper.change(it => it.note(job))
+  if @shelf.has_failed { saving.raise_notice() }
 }
 
 // Someone who has asked their device for less motion starts with the camera still.
 var wants_less_motion = Window.matches_media("(prefers-reduced-motion: reduce)")
-live following = storage.slot("sewer-ball-follows", not @wants_less_motion)
+const following_key = "sewer-ball-follows"
+live following = storage.slot(following_key, not @wants_less_motion, shows_notice: false)
+live following_keeper = keeper(@following, following_key, (theirs, _) => theirs)
 
 pub live follows_ball = @following.value
 
-pub fn set_follows_ball(is_on: Bool) { @following.set(is_on) }
+pub fn set_follows_ball(is_on: Bool) {
+  @following_keeper.change(it => it = is_on)
+  finish_move()
+}
+
+// Tries again to save whatever couldn't be saved.
+pub fn catch_up() {
+  @work_keeper.catch_up()
+  @shelf_keeper.catch_up()
+  @following_keeper.catch_up()
+}
+
+// This doesn't wait for a move, which would then be made on a job that another tab has overtaken.
+// It leaves the notice up, since what couldn't be saved may just have given way.
+live other_tabs = storage.watch("sewer-ball-", on.outside_change: catch_up())
+
+// The notice goes by itself at the first move that leaves nothing unsaved.
+pub fn finish_move() {
+  catch_up()
+  if not (@work.has_failed or @shelf.has_failed or @following.has_failed) {
+    saving.dismiss_notice()
+  }
+}

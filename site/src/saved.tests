@@ -305,8 +305,7 @@ test "the notebook works while nothing can be saved, and the next save catches u
   expect listed_tries(tab) == listed and best_job(tab) == best
 }
 
-// A slot that has failed to save doesn't take another tab's value, or save over it, until a reload.
-test "a tab that couldn't save keeps its tries on show, and doesn't erase another tab's" {
+test "a tab that couldn't save keeps its tries, and doesn't erase another tab's" {
   (first, second) = (open_game(), open_game())
   first.set_storage_full(true)
   flush(first, 10)
@@ -316,10 +315,11 @@ test "a tab that couldn't save keeps its tries on show, and doesn't erase anothe
   second.click("Undo")
   flush(first, 20)
   first.click("Undo")
-  expect listed_tries(first).size == 2
-  expect first.is_visible("Your changes couldn't be saved on this device.")
+  expect listed_tries(first).size == 3
+  expect not first.is_visible("Your changes couldn't be saved on this device.")
   second.reload()
-  expect listed_tries(second) == ["Duchess A It ran out of water after 16 feet. 15 0 0"]
+  expect listed_tries(second) == listed_tries(first)
+  expect listed_tries(second)[1] == "Duchess A It ran out of water after 16 feet. 15 0 0"
 }
 
 test "two tabs that flush at once in different districts both keep their tries" {

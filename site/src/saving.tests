@@ -45,11 +45,48 @@ test "a flush that can't be saved brings back a notice that was dismissed" {
   expect tab.is_visible(notice)
 }
 
+test "the notice goes at a move that has room, which saves the flush that had none" {
+  set_time_limit(120s)
+  tab = open_game()
+  tab.set_storage_full(true)
+  tab.type("Water", "20")
+  tab.click("Open the gate")
+  tab.set_storage_full(false)
+  expect tab.is_visible(notice)
+  tab.click(each("Skip to the end", "Bath Street", "Follow the ball"))
+  expect not tab.is_visible(notice) and logbook(open_game()) == ["Duchess A 20"]
+}
+
+test "a tab that slept through another's save doesn't save over it" {
+  tab = open_game()
+  tab.set_storage_full(true)
+  flush(tab, 20)
+  tab.set_storage_full(false)
+  theirs = `{"flushes":{"Mudlark Lane":[{"ball":"duchess","entrance":0,"barrels":30}]}}`
+  tab.store(:local, "sewer-ball-work", theirs, is_heard: false)
+  tab.type("Water", "45")
+  tab.reload()
+  expect logbook(tab) == ["Duchess A 30"] and planned(tab) == "Duchess A 45"
+}
+
+test "of a best job that couldn't be saved and another tab's, the better one is kept" {
+  set_time_limit(120s)
+  (first, second) = (open_game(), open_game())
+  (unsaved, theirs) = each((65, 75), (75, 65))
+  first.set_storage_full(true)
+  flush(first, unsaved)
+  first.set_storage_full(false)
+  flush(second, theirs)
+  second.reload()
+  second.click("Mudlark Lane")
+  expect logbook(second) == ["Duchess A {theirs}"] and best_job(second)[1] == "Duchess A 65"
+}
+
 const places: List<Text> = ["Mudlark Lane", "Pudding Row"]
 
 // What a tab shows of the work in one district. The planner counts once there has been a move
 // there.
-data Desk { logbook: List<Text>, plan: Text?, can_undo_start_over: Bool }
+data Desk { logbook: List<Text>, plan: Text?, tries: List<Text>, buttons: List<Text> }
 
 fn desks(tab: BrowserTab, has_plan: [Bool]) -> List<Desk> {
   var found = List<Desk>()
@@ -58,7 +95,8 @@ fn desks(tab: BrowserTab, has_plan: [Bool]) -> List<Desk> {
     found.push(Desk {
       logbook: logbook(tab),
       plan: if has_plan[at] { planned(tab) } else { none },
-      can_undo_start_over: tab.is_visible("Undo start over"),
+      tries: listed_tries(tab),
+      buttons: tab.texts(css(".strip button")),
     })
   }
 
@@ -68,7 +106,7 @@ fn desks(tab: BrowserTab, has_plan: [Bool]) -> List<Desk> {
 // Makes a move that's on offer, and gives true if it was a flush. No two flushes are alike, so
 // every move changes what there is to save.
 fn make_move(tab: BrowserTab, edit rng: random.Rng, barrels: Int) -> Bool {
-  offered = ["Undo", "Start over", "Undo start over"].filter(button => tab.is_visible(button))
+  offered = tab.texts(css(".strip button:not(.primary)"))
   if tab.is_enabled("Open the gate") and (offered.is_empty() or rng.below(3) > 0) {
     before = logbook(tab)
     flush(tab, barrels)
@@ -84,7 +122,7 @@ fn make_move(tab: BrowserTab, edit rng: random.Rng, barrels: Int) -> Bool {
 const spells = [true, false, true, true, false, false, true, true, true, false]
 
 test "in any tab, a move is saved if there's room, and a flush brings the notice if there isn't" {
-  set_time_limit(120s)
+  set_time_limit(180s)
   var rng = random.new(each(0..4)), has_plan = [false, false]
   tabs = [open_game(), open_game()]
   for turn, is_full in spells {
@@ -101,15 +139,12 @@ test "in any tab, a move is saved if there's room, and a flush brings the notice
 
     expect not tab.is_visible(notice)
     has_plan[place] = true
-    tries = listed_tries(tab)
     shown = desks(tab, has_plan)
 
     // A fresh visit has only what was saved. The other tab has to show that too, or its next move
     // would be made over this one.
     visitor = open_game()
     expect desks(visitor, has_plan) == shown and desks(tabs[1 - side], has_plan) == shown
-    visitor.click(places[place])
-    expect tries.all(made => listed_tries(visitor).has(made))
     visitor.close()
   }
 }

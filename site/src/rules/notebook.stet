@@ -40,6 +40,23 @@ pub fn Notebook.note(edit self, job: Job) {
   if job.stage() == :won and beats(job, replay_win(job.district, @best)) { @best = plans }
 }
 
+// Takes in the tries and the best job of another tab's notebook for the same district.
+pub fn Notebook.merge(edit self, other: Notebook, district: District) {
+  claim every made in old @tries { @tries.has(made) }
+  claim every made in other.tries { @tries.has(made) }
+  claim every made in @tries { (old @tries).has(made) or other.tries.has(made) }
+
+  spec rival = replay_win(district, other.best)
+  spec is_best = rival.stage() == :won and beats(rival, replay_win(district, old @best))
+  claim @best == if is_best { other.best } else { old @best }
+
+  known = Set.of(@tries)
+  @tries += other.tries.filter(made => not known.has(made))
+  if other.best_job(district) is some(job) and beats(job, replay_win(district, @best)) {
+    @best = other.best
+  }
+}
+
 // A win needs no quota saved with it. One under today's quota stops as soon as that's met, so plans
 // that go on to meet an earlier quota were played to that one.
 fn replay_win(district: District, plans: [Plan]) -> Job {
