@@ -65,6 +65,10 @@ pub fn listed_tries(tab: BrowserTab) -> List<Text> {
   tab.texts(css(".tries tbody :is(td, th)")).chunks(6).map(cells => cells.join(" "))
 }
 
+pub fn stars_in_nav(tab: BrowserTab) -> List<Int> {
+  List.filled_by(6, index => tab.count(css("nav button:nth-child({index + 1}) .lit")))
+}
+
 // The best job's stars, plans and figures, or nothing if there isn't one.
 pub fn best_job(tab: BrowserTab) -> List<Text> {
   if tab.count(css(".best")) == 0 { return [] }

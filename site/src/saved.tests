@@ -1,12 +1,8 @@
 import test_tabs { BrowserTab, css, wait }
 import ./rules/districts { districts }
-import ./helpers { best_job, figures, flush, listed_tries, open_game }
+import ./helpers { best_job, figures, flush, listed_tries, open_game, stars_in_nav }
 
 with test_tabs
-
-fn stars_in_nav(tab: BrowserTab) -> List<Int> {
-  List.filled_by(6, index => tab.count(css("nav button:nth-child({index + 1}) .lit")))
-}
 
 test "a district keeps its best stars through worse tries and a reload" {
   tab = open_game()

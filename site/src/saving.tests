@@ -1,7 +1,7 @@
 // Play while storage is full, and what's saved once there's room again.
 import random
 import test_tabs { BrowserTab, css }
-import ./helpers { best_job, figures, flush, listed_tries, open_game, planned, play }
+import ./helpers { best_job, figures, flush, listed_tries, open_game, planned, play, stars_in_nav }
 
 with test_tabs
 
@@ -80,6 +80,26 @@ test "of a best job that couldn't be saved and another tab's, the better one is 
   second.reload()
   second.click("Mudlark Lane")
   expect logbook(second) == ["Duchess A {theirs}"] and best_job(second)[1] == "Duchess A 65"
+}
+
+const progress = "sewer-ball-progress"
+
+test "stars that were won with storage full outlast Start over, and the loss of the saved stars" {
+  set_time_limit(120s)
+  tab = open_game()
+  tab.set_storage_full(true)
+  flush(tab, 65)
+  expect figures(tab) == ["334", "12", "65"] and stars_in_nav(tab)[0] == 3
+  tab.set_storage_full(false)
+  tab.click("Start over")
+  flush(tab, 20)
+  for _ in 0..2 {
+    tab.reload()
+    tab.click("Mudlark Lane")
+    expect stars_in_nav(tab) == [3, 0, 0, 0, 0, 0] and logbook(tab) == ["Duchess A 20"]
+    expect best_job(tab)[1] == "Duchess A 65"
+    tab.store(:local, progress, none, is_heard: false)
+  }
 }
 
 const places: List<Text> = ["Mudlark Lane", "Pudding Row"]
