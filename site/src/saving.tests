@@ -1,6 +1,6 @@
 // Play while storage is full, and what's saved once there's room again.
 import random
-import test_tabs { BrowserTab, css }
+import test_tabs { BrowserTab, css, open_blank_tab }
 import ./helpers { best_job, figures, flush, listed_tries, open_game, planned, play, stars_in_nav }
 
 with test_tabs
@@ -100,6 +100,37 @@ test "stars that were won with storage full outlast Start over, and the loss of 
     expect best_job(tab)[1] == "Duchess A 65"
     tab.store(:local, progress, none, is_heard: false)
   }
+}
+
+// What another tab wins in the meantime, and the stars that the two then have between them.
+const rivals: List<(Text, List<Text>, List<Int>)> = [
+  ("Mudlark Lane", [], [2, 0, 0, 0, 0, 0]),
+  ("Mudlark Lane", ["Duchess A 65"], [3, 0, 0, 0, 0, 0]),
+  ("Pudding Row", ["Duchess A 25", "Bulldog B 40"], [2, 3, 0, 0, 0, 0]),
+]
+
+// The stars that a fresh visit shows if all but one of the saved values have been lost.
+fn stars_kept_in(tab: BrowserTab, key: Str, browser: Str) -> List<Int> {
+  visitor = open_blank_tab(browser: browser)
+  visitor.store(:local, key, tab.stored(:local, key))
+  visitor.visit("/")
+  stars_in_nav(visitor)
+}
+
+test "any move with room saves just the stars that were won, whatever another tab has saved" {
+  set_time_limit(120s)
+  (place, plans, won) = rivals[each(0..rivals.size)]
+  (first, second) = (open_game(), open_game())
+  first.set_storage_full(true)
+  flush(first, 75)
+  first.click("Start over")
+  first.set_storage_full(false)
+  second.click(place)
+  for plan in plans { play(second, plan) }
+  first.click(each("Terrier, 32 inches", "Open the gate", "Bath Street"))
+  expect stars_in_nav(first) == won and stars_in_nav(second) == won
+  expect stars_kept_in(first, progress, "stars alone") == won
+  expect stars_kept_in(first, "sewer-ball-notebooks", "best jobs alone") == won
 }
 
 const places: List<Text> = ["Mudlark Lane", "Pudding Row"]
