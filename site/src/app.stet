@@ -78,12 +78,12 @@ view Districts() {
       <button
         class="plain"
         aria-label={district.name}
-        title="{district.name}: {saved.best_stars(district.name)} of 3 stars"
+        title="{district.name}: {saved.best_stars[index]} of 3 stars"
         aria-current={index == game.district_index}
         on.click={game.visit(index)}
       >
         "{index + 1}"
-        <Stars count={saved.best_stars(district.name)}/>
+        <Stars count={saved.best_stars[index]}/>
       </button>
     }
   </nav>

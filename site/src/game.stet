@@ -12,7 +12,7 @@ pub const longest_frame = 250.0
 var jobs: List<Job> = districts.map(saved.job_of)
 
 // The page opens at the first district that hasn't been won.
-pub var district_index: Int = districts.find_where(it => saved.best_stars(it.name) == 0) else 0
+pub var district_index: Int = saved.best_stars.find(0) else 0
 
 // A district where nothing has been chosen yet starts with the ball and water from the one before.
 var carried: (Ball, Barrels) = (:duchess, 50)
@@ -29,7 +29,7 @@ pub live can_open_gate = @job.can_open_gate(@plan)
 pub live can_undo_start_over = saved.can_undo_start_over(@district)
 
 live book = saved.notebook_of(@district)
-pub live best_job = @book.best_job(@district)
+pub live best_job = saved.best_jobs[@district_index]
 
 // The plans that have been tried from this position. There are none unless a flush is due.
 pub live tries = @book.tried(@job)
@@ -90,10 +90,12 @@ pub fn bring_back_best_job() {
 }
 
 // A job may be won by watching, by Skip, or by a reload that plays its last flush to the end.
+// A best job's stars are saved too, in case they were lost before.
 task save_stars {
-  restart on @jobs.map(job => job.stars())
+  restart on @jobs.map(job => job.stars()), saved.best_stars
 
   for job in @jobs { saved.record_stars(job) }
+  for best in saved.best_jobs { saved.record_stars(best else continue) }
 }
 
 // A flush may end in any of those ways too, or come with what another tab or an earlier page saved.

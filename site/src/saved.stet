@@ -25,13 +25,29 @@ fn Progress.record(edit self, job: Job) {
   @best[job.district.name] = max(job.stars(), @stars(job.district.name))
 }
 
-live progress = storage.slot("sewer-ball-progress", Progress {})
+// Each district has the better of two tabs' stars, so none is lost and none is made up.
+fn Progress.merged(self, other: Progress) -> Progress {
+  claim every name: Text { result.stars(name) == max(@stars(name), other.stars(name)) }
 
-pub fn best_stars(district: Str) -> Int { @progress.value.stars(district) }
+  var both = self
+  for name, stars in other.best { both.best[name] = max(stars, both.stars(name)) }
+  both
+}
 
-// Even a win that's no better is saved, since the save of the best one may have failed.
+const progress_key = "sewer-ball-progress"
+live progress = storage.slot(progress_key, Progress {}, shows_notice: false)
+live progress_keeper = keeper(@progress, progress_key, (theirs, mine) => theirs.merged(mine))
+
+// The stars to show for each district. Its best job vouches for any that the slot has lost.
+pub live best_stars = List.filled_by(
+  districts.size,
+  at => max(@progress.value.stars(districts[at].name), @best_jobs[at]?.stars() else 0),
+)
+
 pub fn record_stars(job: Job) {
-  if job.stage() == :won { @progress.change(it => it.record(job)) }
+  if job.stars() <= @progress.value.stars(job.district.name) { return }
+  @progress_keeper.change(it => it.record(job))
+  if @progress.has_failed { saving.raise_notice() }
 }
 
 // What Start over took from a district.
@@ -232,6 +248,8 @@ live shelf_keeper = keeper(@shelf, shelf_key, (theirs, mine) => theirs.merged(mi
 
 pub fn notebook_of(district: District) -> Notebook { @shelf.value.notebook(district.name) }
 
+pub live best_jobs = districts.map(district => notebook_of(district).best_job(district))
+
 // Every tab notes what it sees, so this saves only when there's something new.
 pub fn note(job: Job) {
   var noted = notebook_of(job.district)
@@ -255,7 +273,8 @@ pub fn set_follows_ball(is_on: Bool) {
 }
 
 // Tries again to save whatever couldn't be saved.
-pub fn catch_up() {
+fn catch_up() {
+  @progress_keeper.catch_up()
   @work_keeper.catch_up()
   @shelf_keeper.catch_up()
   @following_keeper.catch_up()
@@ -268,7 +287,7 @@ live other_tabs = storage.watch("sewer-ball-", on.outside_change: catch_up())
 // The notice goes by itself at the first move that leaves nothing unsaved.
 pub fn finish_move() {
   catch_up()
-  if not (@work.has_failed or @shelf.has_failed or @following.has_failed) {
+  if not (@progress.has_failed or @work.has_failed or @shelf.has_failed or @following.has_failed) {
     saving.dismiss_notice()
   }
 }

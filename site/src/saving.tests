@@ -93,11 +93,12 @@ test "stars that were won with storage full outlast Start over, and the loss of 
   tab.set_storage_full(false)
   tab.click("Start over")
   flush(tab, 20)
-  for _ in 0..2 {
+  for visit in 0..2 {
     tab.reload()
     tab.click("Mudlark Lane")
     expect stars_in_nav(tab) == [3, 0, 0, 0, 0, 0] and logbook(tab) == ["Duchess A 20"]
     expect best_job(tab)[1] == "Duchess A 65"
+    expect stars_kept_in(tab, progress, "visit {visit}") == [3, 0, 0, 0, 0, 0]
     tab.store(:local, progress, none, is_heard: false)
   }
 }
@@ -114,7 +115,9 @@ fn stars_kept_in(tab: BrowserTab, key: Str, browser: Str) -> List<Int> {
   visitor = open_blank_tab(browser: browser)
   visitor.store(:local, key, tab.stored(:local, key))
   visitor.visit("/")
-  stars_in_nav(visitor)
+  stars = stars_in_nav(visitor)
+  visitor.close()
+  stars
 }
 
 test "any move with room saves just the stars that were won, whatever another tab has saved" {
@@ -127,6 +130,7 @@ test "any move with room saves just the stars that were won, whatever another ta
   first.set_storage_full(false)
   second.click(place)
   for plan in plans { play(second, plan) }
+  if not plans.is_empty() { second.click("Start over") }
   first.click(each("Terrier, 32 inches", "Open the gate", "Bath Street"))
   expect stars_in_nav(first) == won and stars_in_nav(second) == won
   expect stars_kept_in(first, progress, "stars alone") == won
