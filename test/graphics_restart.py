@@ -1,0 +1,44 @@
+#!/usr/bin/env -S python3 -B
+"""The whole picture comes back by itself after the browser's graphics restart."""
+from chromium import open_game, wait_until
+
+# These have a GPU process draw the canvas, even on a machine with no GPU, and let it crash often.
+GPU = ("--enable-gpu --use-gl=angle --use-angle=swiftshader --enable-unsafe-swiftshader "
+       "--ignore-gpu-blocklist --enable-gpu-rasterization --disable-gpu-process-crash-limit").split()
+
+# The share of the picture that may differ from an earlier one. Water trickles even at rest, and a
+# flush moves the ball, the water and the silt. Without its scenery, over half of it differs.
+AT_REST, IN_A_FLUSH = 0.01, 0.1
+
+
+def picture(tab):
+    return [pixel for row in tab.pixels(tab.boxes("canvas")[0], scale=0.2) for pixel in row]
+
+
+def expect_picture(tab, wanted, tolerance, when):
+    def is_back():
+        changed = sum(max(abs(a - b) for a, b in zip(*pair)) > 12 for pair in zip(picture(tab), wanted))
+        return changed <= tolerance * len(wanted)
+
+    wait_until(is_back, f"the picture didn't come back {when}")
+
+
+def restart_graphics(tab):
+    tab.run("""window.isRestored = false
+        document.querySelector('canvas').addEventListener('contextrestored', () => isRestored = true)""")
+    tab.send("Browser.crashGpuProcess")
+    wait_until(lambda: tab.run("isRestored"), "the canvas wasn't lost and restored")
+
+
+with open_game(*GPU) as tab:
+    tab.click("Follow the ball")
+    mudlark_lane = picture(tab)
+    restart_graphics(tab)
+    expect_picture(tab, mudlark_lane, AT_REST, "with no move made")
+
+    tab.open_gate("Duchess A 65")
+    restart_graphics(tab)
+    expect_picture(tab, mudlark_lane, IN_A_FLUSH, "in mid-flush")
+    assert tab.texts(".gauges"), "the flush was over before the picture came back"
+    wait_until(lambda: tab.texts(".report"), "the flush didn't end")
+    assert tab.texts(".tally strong") == ["334", "12", "65"]
