@@ -1,5 +1,8 @@
 #!/usr/bin/env -S python3 -B
 """The whole picture comes back by itself after the browser's graphics restart."""
+import random
+import time
+
 from chromium import open_game, wait_until
 
 # These have a GPU process draw the canvas, even on a machine with no GPU, and let it crash often.
@@ -30,6 +33,37 @@ def restart_graphics(tab):
     wait_until(lambda: tab.run("isRestored"), "the canvas wasn't lost and restored")
 
 
+# Ways for a restart to come. Each leaves the tab in the district that it was in.
+def once(tab, district):
+    restart_graphics(tab)
+
+
+def again_before_it_is_over(tab, district):
+    tab.send("Browser.crashGpuProcess")
+    time.sleep(draw.uniform(0.3, 0.7))
+    tab.send("Browser.crashGpuProcess")
+    time.sleep(1)
+
+
+def behind_another_tab(tab, district):
+    other = tab.send("Target.createTarget", url="about:blank")["targetId"]
+    wait_until(lambda: tab.run("document.hidden"), "the tab wasn't hidden")
+    tab.send("Browser.crashGpuProcess")
+    time.sleep(2)
+    tab.send("Target.closeTarget", targetId=other)
+    tab.send("Target.activateTarget", targetId=tab.target)
+
+
+def as_the_district_opens(tab, district):
+    tab.click("Bath Street")
+    tab.send("Browser.crashGpuProcess")
+    time.sleep(draw.uniform(0, 0.3))
+    tab.click(district)
+    time.sleep(1)
+
+
+draw = random.Random(1)
+
 with open_game(*GPU) as tab:
     tab.click("Follow the ball")
     mudlark_lane = picture(tab)
@@ -42,3 +76,13 @@ with open_game(*GPU) as tab:
     assert tab.texts(".gauges"), "the flush was over before the picture came back"
     wait_until(lambda: tab.texts(".report"), "the flush didn't end")
     assert tab.texts(".tally strong") == ["334", "12", "65"]
+
+    # However it comes, a finished job and one that's being planned look and stand as they did.
+    for district in ["Mudlark Lane", "The Grand Collector"]:
+        for name in ["Bath Street", district]:
+            tab.click(name)
+        wanted, page = picture(tab), tab.texts("main")
+        for restart in draw.sample([once, again_before_it_is_over, behind_another_tab, as_the_district_opens], 4):
+            restart(tab, district)
+            expect_picture(tab, wanted, AT_REST, f"in {district}, after a restart {restart.__name__}")
+            assert tab.texts("main") == page
