@@ -33,6 +33,20 @@ def restart_graphics(tab):
     wait_until(lambda: tab.run("isRestored"), "the canvas wasn't lost and restored")
 
 
+def slow_down(tab):
+    """Runs the page's animation at `window.pace`, so that a flush outlasts a slow machine's restart."""
+    tab.run("""{
+        const ask = requestAnimationFrame
+        let last, clock
+        window.pace = 0.05
+        window.requestAnimationFrame = paint => ask(now => {
+            clock = last ? clock + (now - last) * pace : now
+            last = now
+            paint(clock)
+        })
+    }""")
+
+
 # Ways for a restart to come. Each leaves the tab in the district that it was in.
 def once(tab, district):
     restart_graphics(tab)
@@ -71,9 +85,12 @@ with open_game(*GPU) as tab:
     expect_picture(tab, mudlark_lane, AT_REST, "with no move made")
 
     tab.open_gate("Duchess A 65")
+    time.sleep(2)
+    slow_down(tab)
     restart_graphics(tab)
     expect_picture(tab, mudlark_lane, IN_A_FLUSH, "in mid-flush")
     assert tab.texts(".gauges"), "the flush was over before the picture came back"
+    tab.run("pace = 2")
     wait_until(lambda: tab.texts(".report"), "the flush didn't end")
     assert tab.texts(".tally strong") == ["334", "12", "65"]
 
