@@ -115,7 +115,7 @@ class Tab:
 
     def pixels(self, box, scale=1):
         """What's on the screen in a box, as rows of (red, green, blue)."""
-        picture = self.send("Page.captureScreenshot", clip={**box, "scale": scale})
+        picture = self.send("Page.captureScreenshot", clip={**box, "scale": scale}, optimizeForSpeed=True)
         return read_png(base64.b64decode(picture["data"]))
 
 

@@ -1,0 +1,105 @@
+#!/usr/bin/env -S python3 -B
+"""With forced colors, dark or light, the screen still shows what's won, what's chosen and how full."""
+import time
+from collections import Counter
+
+from chromium import open_game
+
+# The least contrast that WCAG asks of a mark, and of text.
+PLAIN, READABLE = 3.0, 4.5
+
+
+def luminance(color):
+    linear = [it / 3294.6 if it <= 10 else ((it / 255 + 0.055) / 1.055) ** 2.4 for it in color]
+    return 0.2126 * linear[0] + 0.7152 * linear[1] + 0.0722 * linear[2]
+
+
+def contrast(one, other):
+    darker, lighter = sorted([luminance(one), luminance(other)])
+    return (lighter + 0.05) / (darker + 0.05)
+
+
+class Screen:
+    """The window as it is now. Everything is judged by its pixels."""
+
+    def __init__(self, tab):
+        # The stars are awarded one by one, and colors fade.
+        tab.run("document.getAnimations().forEach(it => it.finish())")
+        self.tab, self.rows = tab, tab.pixels(tab.boxes("html")[0], scale=1)
+        self.paper = self.rows[1][1]
+
+    def crop(self, box):
+        left, top = round(box["x"]), round(box["y"])
+        return [row[left:round(box["x"] + box["width"])] for row in self.rows[top:round(box["y"] + box["height"])]]
+
+    def colors(self, box):
+        """The colors in a box, beginning with its background."""
+        return [color for color, _ in Counter(pixel for row in self.crop(box) for pixel in row).most_common()]
+
+    def stars(self, selector):
+        """Each star there, as * if its middle is filled in, and o if it's an outline."""
+        found = ""
+        for box in self.tab.boxes(f"{selector} .star:not(.broken *)"):
+            rows = self.tab.pixels(box, scale=4)
+            ground = Counter(pixel for row in rows for pixel in row).most_common(1)[0][0]
+            ink = [(x, y) for y, row in enumerate(rows) for x, it in enumerate(row) if contrast(it, ground) >= PLAIN]
+            assert ink, f"a star in {selector} can't be seen"
+            found += "*" if tuple(round(sum(axis) / len(ink)) for axis in zip(*ink)) in ink else "o"
+        return found
+
+    def marked(self, selector):
+        return [contrast(self.colors(box)[0], self.paper) >= PLAIN for box in self.tab.boxes(selector)]
+
+    def is_readable(self, box):
+        ground, *others = self.colors(box)
+        return any(contrast(color, ground) >= READABLE for color in others)
+
+    def expect_bars(self, selector, shares):
+        boxes = self.tab.boxes(f"{selector} .bar")
+        assert len(boxes) == len(shares)
+        for box, share in zip(boxes, shares):
+            inked = [[contrast(it, self.paper) >= PLAIN for it in row] for row in self.crop(box)]
+            middle = inked[len(inked) // 2]
+            assert abs(sum(middle) / len(middle) - share) < 0.03, f"a bar in {selector} doesn't show {share:.0%}"
+            assert any(row[-10] for row in inked), f"a bar in {selector} doesn't show where it ends"
+
+
+def hold_still(tab):
+    """Stops the page's frames, so that a flush stays as it is until it's skipped."""
+    tab.run("window.requestAnimationFrame = () => 0")
+    time.sleep(0.6)
+
+
+def play(tab):
+    tab.click("The Grand Collector")
+    for plan in ["Bulldog A 55", "Bulldog C 30", "Duchess A 100", "Bulldog C 40"]:
+        tab.open_gate(plan)
+        tab.click("Skip")
+    assert tab.texts(".tally strong") == ["550", "75", "225"]
+    screen = Screen(tab)
+    assert [screen.stars(place) for place in [".report", ".best", "nav"]] == ["*oo", "*oo", "ooo" * 5 + "*oo"]
+    assert screen.marked("nav button") == [False] * 5 + [True]
+    current = tab.boxes("nav button")[5]
+    assert screen.is_readable({"x": current["x"] + 12, "y": current["y"] + 6, "width": 24, "height": 16})
+    screen.expect_bars(".tally", [1, 1, 1])
+
+    for label in ["Bath Street", "Bulldog", "Gate B"]:
+        tab.click(label)
+    tab.run("document.querySelector('.water input').focus({ focusVisible: true })")
+    screen = Screen(tab)
+    assert screen.marked(".balls .choice") == screen.marked(".gates .choice") == [False, True, False]
+    assert screen.stars(".tally") == "ooo"
+
+    tab.open_gate("Terrier A 55")
+    time.sleep(1)
+    hold_still(tab)
+    screen = Screen(tab)
+    screen.expect_bars(".forces", [min(int(force) / 320, 1) for force in tab.texts(".forces .number")])
+
+
+for theme in ["dark", "light"]:
+    with open_game() as tab:
+        tab.send("Emulation.setDeviceMetricsOverride", width=1280, height=1200, deviceScaleFactor=1, mobile=False)
+        tab.send("Emulation.setEmulatedMedia", features=[
+            {"name": "forced-colors", "value": "active"}, {"name": "prefers-color-scheme", "value": theme}])
+        play(tab)
