@@ -1,9 +1,10 @@
 #!/usr/bin/env -S python3 -B
 """With forced colors, dark or light, the screen still shows what's won, what's chosen and how full."""
+import json
 import time
 from collections import Counter
 
-from chromium import open_game
+from chromium import open_game, wait_until
 
 # The least contrast that WCAG asks of a mark, and of text.
 PLAIN, READABLE = 3.0, 4.5
@@ -64,6 +65,48 @@ class Screen:
             assert any(row[-10] for row in inked), f"a bar in {selector} doesn't show where it ends"
 
 
+# Each run of text that's in view under `root`, with its box. Stars are judged by their shape.
+TEXTS = """root => {
+    const found = [], walker = document.createTreeWalker(root, NodeFilter.SHOW_TEXT)
+    for (let node; node = walker.nextNode();) {
+        const range = new Range()
+        range.selectNode(node)
+        const box = range.getClientRects()[0]
+        if (!box || !/\\w/.test(node.data)) continue
+        const top = document.elementFromPoint(box.x + 1, box.bottom - 1)
+        if (node.parentElement.closest('label, tr, h3, p, button, li, div, dialog').contains(top))
+            found.push([node.data, box.toJSON()])
+    }
+    return found
+}"""
+
+
+def expect_readable(screen, root):
+    texts = screen.tab.run(f"({TEXTS})(document.querySelector({json.dumps(root)}))")
+    assert len(texts) >= 15
+    unreadable = [text for text, box in texts if not screen.is_readable(box)]
+    assert not unreadable, f"these can't be read: {unreadable}"
+
+
+def look(tab):
+    """Checks that every text, star, choice and bar on the page looks as its markup means it to."""
+    def each(selector, answer):
+        return tab.run(f"[...document.querySelectorAll({json.dumps(selector)})].map(it => {answer})")
+
+    screen = Screen(tab)
+    expect_readable(screen, "body")
+    assert screen.stars("body") == "".join(each(".star:not(.broken *)", "it.matches('.lit') ? '*' : 'o'"))
+    choices = "label:has([type=radio]), [aria-current], nav button"
+    assert screen.marked(choices) == each(choices, "it.matches(':has(:checked), [aria-current=true]')")
+    screen.expect_bars("body", each(".bar > div", "parseFloat(it.style.width) / 100"))
+    return screen
+
+
+def point_at(tab, selector):
+    box = tab.boxes(selector)[0]
+    tab.send("Input.dispatchMouseEvent", type="mouseMoved", x=box["x"] + 5, y=box["y"] + 5)
+
+
 def hold_still(tab):
     """Stops the page's frames, so that a flush stays as it is until it's skipped."""
     tab.run("window.requestAnimationFrame = () => 0")
@@ -76,25 +119,39 @@ def play(tab):
         tab.open_gate(plan)
         tab.click("Skip")
     assert tab.texts(".tally strong") == ["550", "75", "225"]
-    screen = Screen(tab)
+    screen = look(tab)
     assert [screen.stars(place) for place in [".report", ".best", "nav"]] == ["*oo", "*oo", "ooo" * 5 + "*oo"]
     assert screen.marked("nav button") == [False] * 5 + [True]
     current = tab.boxes("nav button")[5]
     assert screen.is_readable({"x": current["x"] + 12, "y": current["y"] + 6, "width": 24, "height": 16})
     screen.expect_bars(".tally", [1, 1, 1])
 
+    # A plan that has been tried, and the foreman's advice, with the pointer on each kind of control.
+    for label in ["Undo", "Ask the foreman"]:
+        tab.click(label)
+    wait_until(lambda: "“" in tab.texts(".foreman p")[0], "the foreman didn't answer")
+    for selector in ["nav [aria-current=true]", "nav button", ".choice:has(:checked)", ".tries tbody tr"]:
+        point_at(tab, selector)
+        look(tab)
+
+    tab.click("Rules")
+    expect_readable(Screen(tab), ".help")
+    tab.click("Back to the sewer")
+
     for label in ["Bath Street", "Bulldog", "Gate B"]:
         tab.click(label)
     tab.run("document.querySelector('.water input').focus({ focusVisible: true })")
-    screen = Screen(tab)
+    screen = look(tab)
     assert screen.marked(".balls .choice") == screen.marked(".gates .choice") == [False, True, False]
     assert screen.stars(".tally") == "ooo"
 
+    # A flush, with the notice that it couldn't be saved.
+    tab.run("Storage.prototype.setItem = () => { throw new DOMException('', 'QuotaExceededError') }")
     tab.open_gate("Terrier A 55")
     time.sleep(1)
     hold_still(tab)
-    screen = Screen(tab)
-    screen.expect_bars(".forces", [min(int(force) / 320, 1) for force in tab.texts(".forces .number")])
+    assert tab.texts(".notice")
+    look(tab).expect_bars(".forces", [min(int(force) / 320, 1) for force in tab.texts(".forces .number")])
 
 
 for theme in ["dark", "light"]:
