@@ -266,3 +266,36 @@ aside section, .planner, .strip, .best {
   canvas { position: sticky; top: 8px; grid-row: 1 / 4 }
   aside { grid-area: auto }
 }
+
+/* A contrast theme replaces every color and drops backgrounds, so nothing here may rely on those. */
+@media (forced-colors: active) {
+  /* A star that isn't won has an outline drawn in its place. */
+  .star, .star.lit { color: CanvasText; font-weight: 400 }
+  .star:not(.lit, .broken *) { position: relative; visibility: hidden }
+  .star:not(.lit, .broken *)::before { content: "☆"; position: absolute; visibility: visible }
+  nav .stars { font-size: 0.9rem }
+
+  .choice:has(:checked), .page button[aria-current="true"] {
+    forced-color-adjust: none;
+    border-color: Highlight;
+    outline-color: CanvasText;
+    background: Highlight;
+    color: HighlightText;
+  }
+
+  .choice:has(:checked) small, [aria-current="true"] .star { color: HighlightText }
+
+  /* Chromium can leave a button's children in the color that it was fading from. */
+  .page button { transition: none }
+
+  .globe { forced-color-adjust: none }
+
+  .bar, .tally .bar { height: 10px; border: 1px solid }
+  .bar > div { background: CanvasText !important }
+
+  /* With no fade behind it, the arrowhead would cover text. The heading still counts the rows. */
+  .goes-on::after { content: none }
+
+  /* The theme has a color of its own for what's disabled, which mustn't be dimmed as well. */
+  .page :disabled:not([type="radio"]) { opacity: 1 }
+}

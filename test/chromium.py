@@ -108,39 +108,36 @@ class Tab:
         self.click("Open the gate")
 
     def boxes(self, selector):
-        return self.run(f"""[...document.querySelectorAll({json.dumps(selector)})].map(it => {{
-            const {{ x, y, width, height }} = it.getBoundingClientRect()
-            return {{ x: x + scrollX, y: y + scrollY, width, height }}
-        }})""")
+        return self.run(f"""[...document.querySelectorAll({json.dumps(selector)})]
+            .map(it => it.getBoundingClientRect().toJSON())""")
 
-    def pixels(self, box, scale=1):
-        """What's on the screen in a box, as rows of (red, green, blue)."""
-        picture = self.send("Page.captureScreenshot", clip={**box, "scale": scale}, optimizeForSpeed=True)
-        return read_png(base64.b64decode(picture["data"]))
+    def screenshot(self):
+        return Screenshot(base64.b64decode(self.send("Page.captureScreenshot", optimizeForSpeed=True)["data"]))
 
 
-def read_png(data):
-    width, height, depth, kind = struct.unpack(">IIBB", data[16:26])
-    assert depth == 8 and kind in (2, 6), "the picture isn't RGB or RGBA"
-    packed, at = b"", 8
-    while at < len(data):
-        size, name = struct.unpack(">I4s", data[at:at + 8])
-        if name == b"IDAT":
-            packed += data[at + 8:at + 8 + size]
-        at += size + 12
+class Screenshot:
+    """Reads just the kind of PNG that Chromium writes when it's told to hurry."""
 
-    step = 3 if kind == 2 else 4
-    raw, stride = zlib.decompress(packed), width * step + 1
-    rows, above = [], bytes(step + width * step)
-    for start in range(0, height * stride, stride):
-        method, row = raw[start], bytearray(step) + raw[start + 1:start + stride]
-        for at in range(step, len(row)):
-            left, up, corner = row[at - step], above[at], above[at - step]
-            if method == 4:
-                guess = min(left, up, corner, key=lambda it: abs(left + up - corner - it))
-            else:
-                guess = (0, left, up, (left + up) // 2)[method]
-            row[at] = (row[at] + guess) % 256
-        rows.append([tuple(row[at:at + 3]) for at in range(step, len(row), step)])
-        above = row
-    return rows
+    def __init__(self, png):
+        width, height, depth, kind = struct.unpack(">IIBB", png[16:26])
+        assert depth == 8 and kind in (2, 6), "the picture isn't RGB or RGBA"
+        packed, at = b"", 8
+        while at < len(png):
+            size, name = struct.unpack(">I4s", png[at:at + 8])
+            if name == b"IDAT":
+                packed += png[at + 8:at + 8 + size]
+            at += size + 12
+
+        self.step = step = 3 if kind == 2 else 4
+        raw, stride = zlib.decompress(packed), width * step + 1
+        self.rows, row = [], bytes(stride - 1)
+        for start in range(0, height * stride, stride):
+            assert raw[start] == 2, "a row isn't given as its difference from the one above"
+            row = bytes((above + change) & 255 for above, change in zip(row, raw[start + 1:start + stride]))
+            self.rows.append(row)
+
+    def crop(self, box, every=1):
+        """The pixels in a box, as rows of (red, green, blue)."""
+        columns = range(round(box["left"]) * self.step, round(box["right"]) * self.step, every * self.step)
+        return [[tuple(row[at:at + 3]) for at in columns]
+                for row in self.rows[round(box["top"]):round(box["bottom"]):every]]

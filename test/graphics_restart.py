@@ -15,7 +15,7 @@ AT_REST, IN_A_FLUSH = 0.01, 0.1
 
 
 def picture(tab):
-    return [pixel for row in tab.pixels(tab.boxes("canvas")[0], scale=0.2) for pixel in row]
+    return [pixel for row in tab.screenshot().crop(tab.boxes("canvas")[0], every=5) for pixel in row]
 
 
 def expect_picture(tab, wanted, tolerance, when):

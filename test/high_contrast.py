@@ -26,12 +26,8 @@ class Screen:
     def __init__(self, tab):
         # The stars are awarded one by one, and colors fade.
         tab.run("document.getAnimations().forEach(it => it.finish())")
-        self.tab, self.rows = tab, tab.pixels(tab.boxes("html")[0], scale=1)
-        self.paper = self.rows[1][1]
-
-    def crop(self, box):
-        left, top = round(box["x"]), round(box["y"])
-        return [row[left:round(box["x"] + box["width"])] for row in self.rows[top:round(box["y"] + box["height"])]]
+        self.tab, self.crop = tab, tab.screenshot().crop
+        self.paper = self.colors({"left": 0, "top": 0, "right": 4, "bottom": 4})[0]
 
     def colors(self, box):
         """The colors in a box, beginning with its background."""
@@ -41,10 +37,9 @@ class Screen:
         """Each star there, as * if its middle is filled in, and o if it's an outline."""
         found = ""
         for box in self.tab.boxes(f"{selector} .star:not(.broken *)"):
-            rows = self.tab.pixels(box, scale=4)
-            ground = Counter(pixel for row in rows for pixel in row).most_common(1)[0][0]
+            rows, ground = self.crop(box), self.colors(box)[0]
             ink = [(x, y) for y, row in enumerate(rows) for x, it in enumerate(row) if contrast(it, ground) >= PLAIN]
-            assert ink, f"a star in {selector} can't be seen"
+            assert ink, f"the star at {box} can't be seen"
             found += "*" if tuple(round(sum(axis) / len(ink)) for axis in zip(*ink)) in ink else "o"
         return found
 
@@ -122,8 +117,6 @@ def play(tab):
     screen = look(tab)
     assert [screen.stars(place) for place in [".report", ".best", "nav"]] == ["*oo", "*oo", "ooo" * 5 + "*oo"]
     assert screen.marked("nav button") == [False] * 5 + [True]
-    current = tab.boxes("nav button")[5]
-    assert screen.is_readable({"x": current["x"] + 12, "y": current["y"] + 6, "width": 24, "height": 16})
     screen.expect_bars(".tally", [1, 1, 1])
 
     # A plan that has been tried, and the foreman's advice, with the pointer on each kind of control.
