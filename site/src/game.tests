@@ -1,6 +1,6 @@
 import random
 import test_tabs { BrowserTab, becomes_true, css, wait }
-import ./helpers { flush, open_game }
+import ./helpers { figures, flush, open_game, planned, play }
 
 with test_tabs
 
@@ -50,6 +50,28 @@ test "a job that's half done is still there after a reload, and can be undone" {
   expect barrels_used(tab) == "25" and tab.screen() == before
   tab.click("Undo")
   expect barrels_used(tab) == "10" and tab.value("Water") == "15"
+}
+
+fn district_shown(tab: BrowserTab) -> Text { tab.texts(css("h2"))[0] }
+
+test "a reload keeps the plan that was carried into the next district" {
+  tab = open_game()
+  flush(tab, 65)
+  tab.click("Next district")
+  tab.reload()
+  expect district_shown(tab) == "Pudding Row" and planned(tab) == "Duchess A 65"
+}
+
+test "each tab stays in its own district at a reload, and a fresh visit opens the first with no star" {
+  set_time_limit(120s)
+  (first, second) = (open_game(), open_game())
+  first.click("Bath Street")
+  play(first, "Terrier A 55")
+  second.click("Sexton's Close")
+  for tab in [first, second] { tab.reload() }
+  expect district_shown(first) == "Bath Street" and figures(first) == ["140", "0", "55"]
+  expect first.is_visible("2 flushes left") and district_shown(second) == "Sexton's Close"
+  expect district_shown(open_game()) == "Mudlark Lane"
 }
 
 type Move =
