@@ -1,5 +1,5 @@
 import random
-import test_tabs { BrowserTab, becomes_true, css, wait }
+import test_tabs { BrowserTab, Role, becomes_true, css, role, wait }
 import ./helpers { figures, flush, open_game, planned, play }
 
 with test_tabs
@@ -72,6 +72,38 @@ test "each tab stays in its own district at a reload, and a fresh visit opens th
   expect district_shown(first) == "Bath Street" and figures(first) == ["140", "0", "55"]
   expect first.is_visible("2 flushes left") and district_shown(second) == "Sexton's Close"
   expect district_shown(open_game()) == "Mudlark Lane"
+}
+
+const controls: List<Text> = [
+  "Terrier, 32 inches", "Bulldog, 44 inches", "Gate B", "Water", "Open the gate", "Undo",
+  "Start over", "Mudlark Lane", "Pudding Row", "Tanners' Loop", "Bath Street",
+]
+
+fn is_offered(tab: BrowserTab, control: Str) -> Bool {
+  [Role.button, :radio, :field].any(kind => tab.count(role(kind, control)) > 0)
+    and tab.is_enabled(control)
+}
+
+// A twin in a browser of its own makes the same moves, and is never reloaded.
+test "a reload after any move changes nothing, either then or in the districts that follow" {
+  set_time_limit(180s)
+  var rng = random.new(each(0..3)), moves = controls + controls[..7]
+  rng.shuffle(edit moves)
+  (tab, twin) = (open_game(), open_game(browser: "twin"))
+
+  // After this win, a fresh visit would open another district.
+  for side in [tab, twin] { flush(side, 65) }
+  tab.reload()
+  for move in moves {
+    if not is_offered(twin, move) { continue }
+    for side in [tab, twin] {
+      if move == "Water" { side.type(move, "35") } else { side.click(move) }
+      if move == "Open the gate" { side.click("Skip to the end") }
+    }
+
+    tab.reload()
+    expect tab.screen() == twin.screen()
+  }
 }
 
 type Move =

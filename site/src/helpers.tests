@@ -3,8 +3,8 @@ import test_tabs { BrowserTab, TestColor, css, open_blank_tab, wait }
 import ./picture/layout { Point }
 
 // Opens the page at a low frame rate, since a test has to paint every frame that it waits through.
-pub fn open_game() -> BrowserTab {
-  tab = open_blank_tab()
+pub fn open_game(browser: Str = "tab") -> BrowserTab {
+  tab = open_blank_tab(browser: browser)
   tab.set_frame_rate(4)
   tab.visit("/")
   tab
