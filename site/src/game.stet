@@ -11,11 +11,14 @@ pub const longest_frame = 250.0
 // Every district keeps its job while the player looks at another.
 var jobs: List<Job> = districts.map(saved.job_of)
 
-// The page opens at the first district that hasn't been won.
-pub var district_index: Int = saved.best_stars.find(0) else 0
+// A reload goes back to where the tab was, and a fresh visit opens the first district with no star.
+var opening = saved.place_to_open()
+
+pub var district_index: Int =
+  districts.find_where(it => it.name == @opening.district) else saved.best_stars.find(0) else 0
 
 // A district where nothing has been chosen yet starts with the ball and water from the one before.
-var carried: (Ball, Barrels) = (:duchess, 50)
+var carried: (Ball, Barrels) = (@opening.ball, @opening.barrels)
 
 // How far the running flush is toward its next tick, from 0 to 1.
 pub var part_tick = 0.0
@@ -87,6 +90,12 @@ pub fn undo_start_over() {
 pub fn bring_back_best_job() {
   saved.bring_back(@best_job else return)
   @jobs[@district_index] = saved.job_of(@district)
+}
+
+task keep_place {
+  restart on @district_index, @carried
+
+  saved.keep_place(saved.Place { district: @district.name, ball: @carried.0, barrels: @carried.1 })
 }
 
 // A job may be won by watching, by Skip, or by a reload that plays its last flush to the end.

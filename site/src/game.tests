@@ -74,6 +74,36 @@ test "each tab stays in its own district at a reload, and a fresh visit opens th
   expect district_shown(open_game()) == "Mudlark Lane"
 }
 
+test "a fresh visit opens the first district with no star, even in a tab that was elsewhere" {
+  tab = open_game()
+  flush(tab, 65)
+  tab.click("Bath Street")
+  tab.visit("/")
+  expect district_shown(tab) == "Pudding Row" and planned(tab) == "Duchess A 50"
+}
+
+test "a reload doesn't make a carried plan the district's own" {
+  tab = open_game()
+  tab.click("Pudding Row")
+  tab.reload()
+  tab.click("Mudlark Lane")
+  tab.click("Terrier, 32 inches")
+  tab.type("Water", "35")
+  tab.click("Pudding Row")
+  expect planned(tab) == "Terrier A 35"
+}
+
+test "a district that was entered with storage full is kept at the next move with room" {
+  tab = open_game()
+  tab.set_storage_full(true)
+  tab.click("Bath Street")
+  expect tab.count(role(:alert)) == 0
+  tab.set_storage_full(false)
+  tab.type("Water", "35")
+  tab.reload()
+  expect district_shown(tab) == "Bath Street" and planned(tab) == "Duchess A 35"
+}
+
 const controls: List<Text> = [
   "Terrier, 32 inches", "Bulldog, 44 inches", "Gate B", "Water", "Open the gate", "Undo",
   "Start over", "Mudlark Lane", "Pudding Row", "Tanners' Loop", "Bath Street",

@@ -1,8 +1,10 @@
 // What the browser remembers between visits.
+import browser
 import json { Json }
 import storage
+import ./rules/ball { Ball }
 import ./rules/districts { districts }
-import ./rules/flush { Plan }
+import ./rules/flush { Barrels, Plan }
 import ./rules/job { District, Job }
 import ./rules/notebook { Notebook }
 import ./saving { keeper }
@@ -272,12 +274,32 @@ pub fn set_follows_ball(is_on: Bool) {
   finish_move()
 }
 
+// The district that a tab shows, by its name, and the ball and water that were carried into it.
+pub data Place { district: Text = "", ball: Ball = :duchess, barrels: Barrels = 50 }
+Place is Json
+
+// This is the tab's own. It holds no work, so a failure to save it brings no notice.
+live place = storage.slot("sewer-ball-place", Place {}, area: :session, shows_notice: false)
+
+// A visit by a link or an address is a fresh one, even in a tab that has had the game open before.
+pub fn place_to_open() -> Place {
+  arrival = window.performance.get_entries_by_type("navigation").first()
+  if arrival?.as<PerformanceNavigationTiming>()?.type == :navigate {
+    Place {}
+  } else {
+    @place.value
+  }
+}
+
+pub fn keep_place(place: Place) { @place.set(place) }
+
 // Tries again to save whatever couldn't be saved.
 fn catch_up() {
   @progress_keeper.catch_up()
   @work_keeper.catch_up()
   @shelf_keeper.catch_up()
   @following_keeper.catch_up()
+  if @place.has_failed { @place.set(@place.value) }
 }
 
 // This doesn't wait for a move, which would then be made on a job that another tab has overtaken.

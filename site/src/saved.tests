@@ -16,6 +16,7 @@ test "a district keeps its best stars through worse tries and a reload" {
 
   tab.reload()
   expect stars_in_nav(tab) == [3, 0, 0, 0, 0, 0]
+  tab.visit("/")
   expect tab.texts(css("h2")) == ["Pudding Row"]
 }
 
@@ -30,7 +31,7 @@ test "a win that's watched to the end is saved too" {
 test "damaged progress counts as none" {
   tab = open_game()
   tab.store(:local, "sewer-ball-progress", `{"best":{"Mudlark Lane":7}}`)
-  tab.reload()
+  tab.visit("/")
   expect stars_in_nav(tab) == [0, 0, 0, 0, 0, 0] and tab.texts(css("h2")) == ["Mudlark Lane"]
 }
 
@@ -44,6 +45,7 @@ test "a win in one district leaves another's stars alone, even from a second tab
   flush(second, 40)
   first.reload()
   expect stars_in_nav(first) == [2, 3, 0, 0, 0, 0] and stars_in_nav(second) == [2, 3, 0, 0, 0, 0]
+  first.visit("/")
   expect first.texts(css("h2")) == ["Tanners' Loop"]
 }
 
@@ -94,7 +96,7 @@ test "damaged flushes cost no stars, and one at a gate that isn't there is left 
   tab = open_game()
   flush(tab, 65)
   tab.store(:local, "sewer-ball-work", `{"flushes":{"Pudding Row":[{"ball":"poodle"}]}}`)
-  tab.reload()
+  tab.visit("/")
   expect stars_in_nav(tab) == [3, 0, 0, 0, 0, 0] and tab.is_visible("3 flushes left")
 
   plans = [99, 0].map(gate => `{"ball":"terrier","barrels":15,"entrance":` + "{gate}}")
