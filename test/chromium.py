@@ -95,8 +95,8 @@ class Tab:
         self.run(f"""[...document.querySelectorAll('button, input')].find(it =>
             (it.ariaLabel ?? (it.labels[0] ?? it).textContent).startsWith({json.dumps(label)})).click()""")
 
-    def open_gate(self, plan):
-        """Starts a flush whose plan is written as in "Duchess A 65"."""
+    def choose(self, plan):
+        """Puts a plan in the planner. It's written as in "Duchess A 65"."""
         ball, gate, barrels = plan.split()
         self.click(ball)
         self.click(f"Gate {gate}")
@@ -105,6 +105,9 @@ class Tab:
             water.value = {barrels}
             for (const name of ['input', 'change']) water.dispatchEvent(new Event(name, {{ bubbles: true }}))
         }}""")
+
+    def open_gate(self, plan):
+        self.choose(plan)
         self.click("Open the gate")
 
     def boxes(self, selector):

@@ -1,6 +1,6 @@
 import random
 import test_tabs { BrowserTab, Role, becomes_true, css, role, wait }
-import ./helpers { figures, flush, open_game, planned, play }
+import ./helpers { best_job, make_plan, figures, flush, open_game, planned, play, stars_in_nav }
 
 with test_tabs
 
@@ -235,4 +235,56 @@ test "a second tab shows the first one's flushes, and doesn't cut short the one 
   wait(1s)
   expect barrels_used(second) == "50" and second.is_checked("Terrier, 32 inches")
   expect first.is_visible("Skip to the end")
+}
+
+const winning_jobs: List<Text> = [
+  "Duchess A 65",
+  "Duchess A 25, Bulldog B 40",
+  "Terrier A 55, Duchess A 70",
+  "Terrier A 55, Bulldog B 45, Duchess C 25",
+  "Duchess A 40, Duchess A 60",
+  "Duchess A 35, Bulldog C 25, Bulldog A 75",
+]
+
+test "the six districts can be won in order, and a fresh visit then opens the first" {
+  set_time_limit(120s)
+  tab = open_game()
+  for index, plans in winning_jobs {
+    if index > 0 { tab.click("Next district") }
+    for plan in plans.split_text(", ") { play(tab, plan) }
+    if index == 1 {
+      expect district_shown(tab) == "Pudding Row"
+      expect tab.has_text(css(".account"), ", with 1 barrel still behind it.")
+    }
+  }
+
+  tab.visit("/")
+  expect district_shown(tab) == "Mudlark Lane" and tab.is_visible("A splendid job!")
+  expect stars_in_nav(tab) == [3, 3, 3, 3, 3, 3]
+}
+
+test "a flush that was left running in another district is won at a reload, which stays put" {
+  tab = open_game()
+  make_plan(tab, "Duchess A 65")
+  tab.click("Open the gate")
+  tab.click("Bath Street")
+  expect stars_in_nav(tab) == [0, 0, 0, 0, 0, 0]
+  tab.reload()
+  expect district_shown(tab) == "Bath Street" and planned(tab) == "Duchess A 65"
+  expect stars_in_nav(tab) == [3, 0, 0, 0, 0, 0]
+  tab.click("Mudlark Lane")
+  expect figures(tab) == ["334", "12", "65"]
+  expect best_job(tab) == ["3", "Duchess A 65", "Trapped 334, spilled 12, used 65 barrels"]
+}
+
+test "a tab that can't read where it was opens as a fresh visit does, and loses nothing else" {
+  tab = open_game()
+  flush(tab, 65)
+  tab.click("Bath Street")
+  tab.store(:session, "sewer-ball-place", "not a place")
+  tab.reload()
+  expect district_shown(tab) == "Pudding Row" and planned(tab) == "Duchess A 50"
+  expect tab.count(role(:alert)) == 0 and stars_in_nav(tab) == [3, 0, 0, 0, 0, 0]
+  tab.click("Mudlark Lane")
+  expect figures(tab) == ["334", "12", "65"]
 }

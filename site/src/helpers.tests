@@ -40,12 +40,18 @@ pub fn flush(tab: BrowserTab, barrels: Int) {
   tab.click("Skip to the end")
 }
 
-// Flushes a plan that's written as in "Duchess A 65".
-pub fn play(tab: BrowserTab, plan: Str) {
+// Puts a plan in the planner. It's written as in "Duchess A 65".
+pub fn make_plan(tab: BrowserTab, plan: Str) {
   [ball, gate, barrels] = plan.words().list() else panic("that isn't a plan")
   tab.click(css(".balls input[aria-label^='{ball}']"))
   tab.click("Gate {gate}")
-  flush(tab, barrels.to_int() else panic("that isn't a plan"))
+  tab.type("Water", barrels)
+}
+
+pub fn play(tab: BrowserTab, plan: Str) {
+  make_plan(tab, plan)
+  tab.click("Open the gate")
+  tab.click("Skip to the end")
 }
 
 // What's in the planner, written in the same way.

@@ -152,3 +152,15 @@ test "a tried plan's dotted line follows the ball, and ends where it stopped" {
   tab.type("Water", "60")
   expect color_at(tab, 802.0, 570.0).r == 0xff and colors_now(tab, patch).all(it => it.r != 0xff)
 }
+
+test "a try that ran out of water is a warning, unless it won" {
+  tab = open_game()
+  play(tab, "Duchess A 60")
+  tab.click("Undo")
+  expect tab.texts(css(".forecast:not(.bad)"))
+    == ["Tried: it ran out of water after 71 feet. It trapped 335 and spilled 11."]
+  play(tab, "Duchess A 55")
+  tab.click("Undo")
+  expect tab.texts(css(".forecast.bad"))
+    == ["Tried: it ran out of water after 65 feet. It trapped 211 and spilled 11."]
+}

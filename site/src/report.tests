@@ -1,5 +1,5 @@
 import test_tabs { BrowserTab, becomes_true, css, wait }
-import ./helpers { color_at, figures, flush, is_silt, open_game }
+import ./helpers { make_plan, color_at, figures, flush, is_silt, open_game }
 
 with test_tabs
 
@@ -273,4 +273,22 @@ test "a double click on Start over, or on the button that undoes it, counts once
   wait(1s)
   tab.double_click("Undo start over")
   expect figures(tab)[2] == "25"
+}
+
+test "a ball that bursts into a room is watched until the water has drained" {
+  set_time_limit(120s)
+  tab = open_game()
+  tab.click("Bath Street")
+  make_plan(tab, "Terrier B 40")
+  tab.click("Open the gate")
+  var last_word = ""
+  for _ in 0..120 {
+    last_word = tab.texts(css(".motion")).first() else break
+    wait(250ms)
+  }
+
+  expect last_word == "Draining" and figures(tab) == ["1", "89", "40"]
+  expect tab.texts(css(".spill")) == ["89 units in the public baths"]
+  expect report(tab)[1]
+    == "The Terrier burst into the public baths, with 13 barrels still behind it. It trapped 1 and spilled 89."
 }

@@ -203,3 +203,35 @@ test "in any tab, a move is saved if there's room, and a flush brings the notice
     visitor.close()
   }
 }
+
+test "the camera's switch is saved at the next move with room, and then reaches other tabs" {
+  (first, second) = (open_game(), open_game())
+  first.set_storage_full(true)
+  first.click("Follow the ball")
+  expect first.is_visible(notice) and not first.is_checked("Follow the ball")
+  expect second.is_checked("Follow the ball")
+  first.set_storage_full(false)
+  first.click("Pudding Row")
+  for tab in [first, second] {
+    expect not tab.is_visible(notice) and not tab.is_checked("Follow the ball")
+    tab.reload()
+    expect not tab.is_checked("Follow the ball")
+  }
+}
+
+test "another tab's save ends an unsaved offer of Undo start over at once, and the notice stays" {
+  (first, second) = (open_game(), open_game())
+  first.set_storage_full(true)
+  flush(first, 65)
+  first.click("Start over")
+  expect first.is_visible("Undo start over")
+  first.set_storage_full(false)
+  second.click("Pudding Row")
+  second.click("Terrier, 32 inches")
+  expect not first.is_visible("Undo start over") and first.is_visible(notice)
+  second.click("Mudlark Lane")
+  for tab in [first, second] {
+    expect stars_in_nav(tab) == [3, 0, 0, 0, 0, 0] and best_job(tab)[1] == "Duchess A 65"
+    expect listed_tries(tab) == ["Duchess A It reached the trap. 65 334 12"]
+  }
+}
