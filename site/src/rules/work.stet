@@ -1,0 +1,99 @@
+// The jobs in hand, as plans, and what each move does to them.
+import json { Json }
+import ./flush { Plan }
+import ./job { District, Job }
+
+part proofs/work
+
+// What Start over took from a district.
+pub data Cleared { flushes: List<Plan>, draft: Plan?, quota: Int? = none }
+Cleared is Json
+
+// By each district's name, the plans of the flushes that have been made, the one that's being made
+// for the next, what Undo start over would bring back, and the quota that the flushes were played
+// to.
+pub data Work {
+  flushes: Map<Text, List<Plan>> = Map(),
+  drafts: Map<Text, Plan> = Map(),
+  cleared: Map<Text, Cleared> = Map(),
+  quotas: Map<Text, Int> = Map(),
+}
+
+Work is Json
+
+// Earlier pages saved no quota, and a damaged one is no better than none.
+pub fn Work.quota(self, district: District) -> Int {
+  usual = district.contract.quota
+  if @quotas.get(district.name) == usual { usual } else { district.first_quota() }
+}
+
+pub fn Work.job(self, district: District) -> Job {
+  Job.restore(district, @flushes.get(district.name) else [], @quota(district))
+}
+
+// Every district but the named one has the flushes, plan, way back and quota that it had.
+spec fn Work.keeps_others(self, earlier: Work, name: Str) -> Bool {
+  every other: Text { other == name or @agrees_on(earlier, other) }
+}
+
+spec fn Work.agrees_on(self, earlier: Work, name: Str) -> Bool {
+  @flushes.get(name) == earlier.flushes.get(name)
+    and @drafts.get(name) == earlier.drafts.get(name)
+    and @cleared.get(name) == earlier.cleared.get(name)
+    and @quotas.get(name) == earlier.quotas.get(name)
+}
+
+spec fn Work.has_flushes(self, name: Str) -> Bool {
+  @flushes.get(name) is some(plans) and not plans.is_empty()
+}
+
+// Once a gate has opened, there's no going back to what Start over took.
+pub fn Work.keep_flushes(edit self, name: Str, plans: [Plan], quota: Int) {
+  claim @keeps_others(old self, name) and identical(@drafts, old @drafts)
+  claim @flushes.get(name) == plans and @quotas.get(name) == quota
+  claim @cleared.get(name) == if plans.is_empty() { (old @cleared).get(name) } else { none }
+
+  @flushes[name] = plans
+  @quotas[name] = quota
+  if not plans.is_empty() { _ = @cleared.swap_remove(name) }
+}
+
+// Another tab may just have started over, and what that one took mustn't be replaced with nothing.
+pub fn Work.start_over(edit self, name: Str, first: Plan) {
+  claim @keeps_others(old self, name)
+  claim if old @has_flushes(name) {
+    not @has_flushes(name) and @drafts.get(name) == first and @cleared.has(name)
+  } else {
+    identical(self, old self)
+  }
+
+  flushes = @flushes.get(name) else return
+  if flushes.is_empty() { return }
+  @cleared[name] = Cleared { flushes, draft: @drafts.get(name), quota: @quotas.get(name) }
+  @flushes[name] = []
+  @drafts[name] = first
+}
+
+pub fn Work.undo_start_over(edit self, name: Str) {
+  claim @keeps_others(old self, name) and not @cleared.has(name)
+  claim (old @cleared).has(name) or @agrees_on(old self, name)
+
+  Cleared { flushes, draft, quota } = @cleared.swap_remove(name) else return
+  @flushes[name] = flushes
+  if draft is some(plan) { @drafts[name] = plan } else { _ = @drafts.swap_remove(name) }
+  if quota is some(units) { @quotas[name] = units } else { _ = @quotas.swap_remove(name) }
+}
+
+// Another tab may just have opened the gate, and its flush mustn't be replaced.
+pub fn Work.bring_back(edit self, name: Str, plans: [Plan], quota: Int) {
+  claim @keeps_others(old self, name)
+  claim if old @has_flushes(name) {
+    identical(self, old self)
+  } else {
+    @flushes.get(name) == plans
+      and @quotas.get(name) == quota
+      and (plans.is_empty() or not @cleared.has(name))
+  }
+
+  if @flushes.get(name)?.is_empty() else true { @keep_flushes(name, plans, quota) }
+}
