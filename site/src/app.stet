@@ -7,11 +7,11 @@ import ./game
 import ./gauges { Gauges }
 import ./help { Help }
 import ./logbook { Logbook }
+import ./notice { Notice }
 import ./planner { Planner }
 import ./report { Report }
 import ./rules/districts { districts }
 import ./saved
-import ./saving { Notice }
 import ./sound
 import ./tally { Stars, Tally }
 import ./tries { Tries }

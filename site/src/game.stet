@@ -62,7 +62,7 @@ pub fn choose_entrance(entrance: Int) {
 
 pub fn open_gate() {
   @jobs[@district_index].open_gate(@plan)
-  saved.keep_new_flush(@job)
+  saved.keep_flushes(@job, is_new: true)
 }
 
 pub fn skip() {

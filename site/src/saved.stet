@@ -2,6 +2,8 @@
 import browser
 import json { Json }
 import storage
+import ./keeper { keeper }
+import ./notice
 import ./rules/ball { Ball }
 import ./rules/districts { districts }
 import ./rules/flush { Barrels, Plan }
@@ -10,7 +12,6 @@ import ./rules/notebook { Notebook }
 import ./rules/progress { Progress }
 import ./rules/shelf { Shelf }
 import ./rules/work { Work }
-import ./saving { keeper }
 
 const progress_key = "sewer-ball-progress"
 live progress = storage.slot(progress_key, Progress {}, shows_notice: false)
@@ -24,8 +25,7 @@ pub live best_stars = List.filled_by(
 
 pub fn record_stars(job: Job) {
   if job.stars() <= @progress.value.stars(job.district.name) { return }
-  @progress_keeper.change(it => it.record(job))
-  if @progress.has_failed { saving.raise_notice() }
+  @progress_keeper.change(it => it.record(job), is_of_flush: true)
 }
 
 // The flushes have a slot of their own, so that damage to them costs no stars.
@@ -35,8 +35,8 @@ live work = storage.slot(work_key, Work {}, shows_notice: false)
 // Two tabs' flushes can't be made into one job, so those that were saved stand.
 live work_keeper = keeper(@work, work_key, (theirs, _) => theirs)
 
-fn change_work(make_change: pure fn(edit Work)) {
-  @work_keeper.change(make_change)
+fn change_work(make_change: pure fn(edit Work), is_of_flush: Bool = false) {
+  @work_keeper.change(make_change, is_of_flush: is_of_flush)
   finish_move()
 }
 
@@ -44,14 +44,8 @@ pub fn plans(district: District) -> List<Plan> { @work.value.flushes.get(distric
 pub fn quota(district: District) -> Int { @work.value.quota(district) }
 pub fn job_of(district: District) -> Job { @work.value.job(district) }
 
-pub fn keep_flushes(job: Job) {
-  change_work(it => it.keep_flushes(job.district.name, job.plans(), job.quota))
-}
-
-// Each flush that can't be saved brings the notice, however often that has been dismissed.
-pub fn keep_new_flush(job: Job) {
-  keep_flushes(job)
-  if @work.has_failed { saving.raise_notice() }
+pub fn keep_flushes(job: Job, is_new: Bool = false) {
+  change_work(it => it.keep_flushes(job.district.name, job.plans(), job.quota), is_of_flush: is_new)
 }
 
 // Clears a district's flushes, and leaves `first` in its planner.
@@ -97,8 +91,7 @@ pub fn note(job: Job) {
   var noted = notebook_of(job.district)
   noted.note(job)
   if noted == notebook_of(job.district) { return }
-  @shelf_keeper.change(it => it.note(job))
-  if @shelf.has_failed { saving.raise_notice() }
+  @shelf_keeper.change(it => it.note(job), is_of_flush: true)
 }
 
 // Someone who has asked their device for less motion starts with the camera still.
@@ -133,23 +126,22 @@ pub fn place_to_open() -> Place {
 
 pub fn keep_place(place: Place) { @place.set(place) }
 
-// Tries again to save whatever couldn't be saved.
-fn catch_up() {
-  @progress_keeper.catch_up()
-  @work_keeper.catch_up()
-  @shelf_keeper.catch_up()
-  @following_keeper.catch_up()
+// Tries again to save whatever couldn't be saved, and returns whether that leaves nothing for the
+// notice to tell of. This is the one list of the slots, so a new one goes here.
+fn catch_up() -> Bool {
+  are_saved = [
+    @progress_keeper.catch_up(),
+    @work_keeper.catch_up(),
+    @shelf_keeper.catch_up(),
+    @following_keeper.catch_up(),
+  ]
+
   if @place.has_failed { @place.set(@place.value) }
+  not are_saved.has(false)
 }
 
 // This doesn't wait for a move, which would then be made on a job that another tab has overtaken.
 // It leaves the notice up, since what couldn't be saved may just have given way.
-live other_tabs = storage.watch("sewer-ball-", on.outside_change: catch_up())
+live other_tabs = storage.watch("sewer-ball-", on.outside_change: _ = catch_up())
 
-// The notice goes by itself at the first move that leaves nothing unsaved.
-pub fn finish_move() {
-  catch_up()
-  if not (@progress.has_failed or @work.has_failed or @shelf.has_failed or @following.has_failed) {
-    saving.dismiss_notice()
-  }
-}
+pub fn finish_move() { notice.update(:move_ended(is_all_saved: catch_up())) }

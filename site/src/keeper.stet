@@ -1,11 +1,7 @@
-// Getting over a save that failed, and telling the player of it.
+// Getting over a save that failed.
 import json { Json }
 import storage
-
-pub var shows_notice = false
-
-pub fn raise_notice() { @shows_notice = true }
-pub fn dismiss_notice() { @shows_notice = false }
+import ./notice
 
 // A slot that has failed to save stops following other tabs, and once one of them has saved, it
 // never saves a change again. So every change goes through a keeper. `key` is the slot's, and
@@ -14,17 +10,20 @@ pub helper keeper<T: Json + Copy + Owned>(slot: storage.slot<T>, key: Str, merge
   // What was in storage when a save last failed.
   var stored: Text? = none
 
-  pub fn change(make_change: pure fn(edit T)) {
-    catch_up()
-    had_failed = slot.has_failed
+  pub live value = slot.value
+
+  // `is_of_flush` marks a change that records a new flush, or the try or stars that came of one.
+  pub fn change(make_change: pure fn(edit T), is_of_flush: Bool = false) {
+    was_saved = catch_up()
     slot.change(make_change)
     if not slot.has_failed { return }
     @stored = Storage.get(:local, key)
-    if not had_failed { raise_notice() }
+    notice.update(:save_failed(is_first: was_saved, is_of_flush: is_of_flush))
   }
 
-  pub fn catch_up() {
-    if not slot.has_failed { return }
+  // Tries again to save what couldn't be saved, and returns whether it's all saved now.
+  pub fn catch_up() -> Bool {
+    if not slot.has_failed { return true }
     latest = Storage.get(:local, key)
     theirs = if latest != @stored and latest is some(text) {
       json.try_decode<T>(text)
@@ -32,16 +31,8 @@ pub helper keeper<T: Json + Copy + Owned>(slot: storage.slot<T>, key: Str, merge
       none
     }
 
-    slot.set(if theirs is some(value) { merge(value, slot.value) } else { slot.value })
+    slot.set(if theirs is some(other) { merge(other, slot.value) } else { slot.value })
     @stored = latest
-  }
-}
-
-pub view Notice() {
-  if @shows_notice {
-    <div class="notice" role="alert">
-      <span>"Your changes couldn't be saved on this device."</span>
-      <button class="link" on.click={dismiss_notice()}>"Dismiss"</button>
-    </div>
+    not slot.has_failed
   }
 }
