@@ -1,7 +1,7 @@
 // The page's frame. The rules are in rules/, the drawing is in picture/, and game.stet has the
 // state.
 import ./best { BestJob }
-import ./cutaway { Cutaway }
+import ./cutaway { Cutaway, FollowSwitch }
 import ./foreman { Foreman }
 import ./game
 import ./gauges { Gauges }
@@ -9,9 +9,9 @@ import ./help { Help }
 import ./logbook { Logbook }
 import ./notice { Notice }
 import ./planner { Planner }
+import ./records
 import ./report { Report }
 import ./rules/districts { districts }
-import ./saved
 import ./sound
 import ./tally { Stars, Tally }
 import ./tries { Tries }
@@ -55,15 +55,7 @@ view Page() {
 
 view Options() {
   <div class="options">
-    <label>
-      <input
-        type="checkbox"
-        role="switch"
-        checked={saved.follows_ball}
-        on.change={saved.set_follows_ball(checked)}
-      />
-      "Follow the ball"
-    </label>
+    <FollowSwitch/>
     <label>
       <input type="checkbox" role="switch" checked={sound.is_on} on.change={sound.switch(checked)}/>
       "Sound"
@@ -78,12 +70,12 @@ view Districts() {
       <button
         class="plain"
         aria-label={district.name}
-        title="{district.name}: {saved.best_stars[index]} of 3 stars"
+        title="{district.name}: {records.best_stars[index]} of 3 stars"
         aria-current={index == game.district_index}
         on.click={game.visit(index)}
       >
         "{index + 1}"
-        <Stars count={saved.best_stars[index]}/>
+        <Stars count={records.best_stars[index]}/>
       </button>
     }
   </nav>

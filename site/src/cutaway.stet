@@ -1,4 +1,4 @@
-// The canvas, and the loop that paints it.
+// The canvas, the loop that paints it, and its camera's switch.
 import browser
 import ./game
 import ./picture/backdrop
@@ -7,7 +7,7 @@ import ./picture/gates
 import ./picture/layout { Point }
 import ./picture/motion { Motion }
 import ./picture/scene
-import ./saved
+import ./slots
 
 var camera = Camera {}
 
@@ -19,6 +19,23 @@ pub view Cutaway() {
     on.pointerup={if event.button == 0 { pick_gate(event) }}
     on.mount={await animate(element)}
   ></canvas>
+}
+
+pub view FollowSwitch() {
+  fn switch(is_on: Bool) {
+    slots.following.change(it => it = is_on)
+    game.finish_move()
+  }
+
+  <label>
+    <input
+      type="checkbox"
+      role="switch"
+      checked={slots.following.value}
+      on.change={switch(checked)}
+    />
+    "Follow the ball"
+  </label>
 }
 
 // A press on a cistern, or near enough for a finger, chooses its entrance. It counts when it's let
@@ -46,7 +63,7 @@ fn animate(canvas: HTMLCanvasElement) {
 // The camera rides along a little ahead of the ball, and pulls back to show where the silt went.
 fn wanted_view(ball: Point, screen_width: Int) -> Camera {
   flush = game.job.running() else return Camera {}
-  if flush.ending is not none or not saved.follows_ball { return Camera {} }
+  if flush.ending is not none or not slots.following.value { return Camera {} }
   Camera {
     center: ball + Point { x: 90.0, y: 10.0 },
     zoom: if screen_width < 600 { 3.0 } else { 2.0 },

@@ -1,21 +1,25 @@
 // What the player has chosen, and how each district's job stands.
+import ./bookmark { Bookmark, is_fresh_visit }
+import ./notice
+import ./records
 import ./rules/ball { Ball }
 import ./rules/districts { districts }
 import ./rules/flush { Barrels, Plan, ticks_per_second }
 import ./rules/job { Job }
-import ./saved
+import ./rules/work { Work }
+import ./slots
 
 // A hidden tab gets no frames, so any longer gap between two counts as this many milliseconds.
 pub const longest_frame = 250.0
 
 // Every district keeps its job while the player looks at another.
-var jobs: List<Job> = districts.map(saved.job_of)
+var jobs: List<Job> = districts.map(district => slots.work.value.job(district))
 
 // A reload goes back to where the tab was, and a fresh visit opens the first district with no star.
-var opening = saved.place_to_open()
+var opening = if is_fresh_visit() { Bookmark {} } else { slots.bookmark.value }
 
 pub var district_index: Int =
-  districts.find_where(it => it.name == @opening.district) else saved.best_stars.find(0) else 0
+  districts.find_where(it => it.name == @opening.district) else records.best_stars.find(0) else 0
 
 // A district where nothing has been chosen yet starts with the ball and water from the one before.
 var carried: (Ball, Barrels) = (@opening.ball, @opening.barrels)
@@ -29,10 +33,10 @@ pub live stage = @job.stage()
 
 pub live plan = plan_for(@job, @carried.0, @carried.1)
 pub live can_open_gate = @job.can_open_gate(@plan)
-pub live can_undo_start_over = saved.can_undo_start_over(@district)
+pub live can_undo_start_over = slots.work.value.cleared.has(@district.name)
 
-live book = saved.notebook_of(@district)
-pub live best_job = saved.best_jobs[@district_index]
+live book = records.notebook_of(@district)
+pub live best_job = records.best_jobs[@district_index]
 
 // The plans that have been tried from this position. There are none unless a flush is due.
 pub live tries = @book.tried(@job)
@@ -41,17 +45,35 @@ pub live tries = @book.tried(@job)
 pub live tried: Job? = if @tries.has(@plan) { @job.after(@plan) } else { none }
 
 fn plan_for(job: Job, ball: Ball, barrels: Barrels) -> Plan {
-  if job.stage() == :planning and saved.draft(job.district) is some(draft) { return draft }
+  if job.stage() == :planning and slots.work.value.draft(job.district) is some(draft) {
+    return draft
+  }
+
   job.flushes.last()?.plan else Plan { ball, entrance: job.district.entrances[0], barrels }
+}
+
+// Every move ends here. It's the next chance to save whatever couldn't be saved before.
+pub fn finish_move() { notice.update(:move_ended(is_all_saved: slots.catch_up())) }
+
+fn change_work(make_change: pure fn(edit Work), is_of_flush: Bool = false) {
+  slots.work.change(make_change, is_of_flush: is_of_flush)
+  finish_move()
+}
+
+fn keep_flushes(job: Job, is_new: Bool = false) {
+  change_work(it => it.keep_flushes(job.district.name, job.plans(), job.quota), is_of_flush: is_new)
 }
 
 pub fn visit(index: Int) {
   @carried = (@plan.ball, @plan.barrels)
   @district_index = index
-  saved.finish_move()
+  finish_move()
 }
 
-pub fn choose(plan: Plan) { saved.keep_draft(@district, plan) }
+pub fn choose(plan: Plan) {
+  name = @district.name
+  change_work(it => it.drafts[name] = plan)
+}
 
 pub fn choose_ball(ball: Ball) { choose(Plan { ..@plan, ball }) }
 pub fn store_water(barrels: Barrels) { choose(Plan { ..@plan, barrels }) }
@@ -62,67 +84,78 @@ pub fn choose_entrance(entrance: Int) {
 
 pub fn open_gate() {
   @jobs[@district_index].open_gate(@plan)
-  saved.keep_flushes(@job, is_new: true)
+  keep_flushes(@job, is_new: true)
 }
 
 pub fn skip() {
   @jobs[@district_index].finish_flush()
-  saved.finish_move()
+  finish_move()
 }
 
 // The plan that's taken back is left in the planner, since the player will want to adjust it.
 pub fn undo() {
   choose(@job.flushes.last()?.plan else return)
   @jobs[@district_index].undo()
-  saved.keep_flushes(@job)
+  keep_flushes(@job)
 }
 
 pub fn start_over() {
-  saved.start_over(@district, @job.flushes.first()?.plan else return)
+  (name, first) = (@district.name, @job.flushes.first()?.plan else return)
+  change_work(it => it.start_over(name, first))
   @jobs[@district_index] = Job(@district)
 }
 
 pub fn undo_start_over() {
-  saved.undo_start_over(@district)
-  @jobs[@district_index] = saved.job_of(@district)
+  name = @district.name
+  change_work(it => it.undo_start_over(name))
+  @jobs[@district_index] = slots.work.value.job(@district)
 }
 
 pub fn bring_back_best_job() {
-  saved.bring_back(@best_job else return)
-  @jobs[@district_index] = saved.job_of(@district)
+  best = @best_job else return
+  change_work(it => {
+    // Saved flushes that can't be played aren't in the logbook, so they mustn't stand in the way.
+    playable = it.job(best.district)
+    it.keep_flushes(best.district.name, playable.plans(), playable.quota)
+    it.bring_back(best.district.name, best.plans(), best.quota)
+  })
+
+  @jobs[@district_index] = slots.work.value.job(@district)
 }
 
 task keep_place {
   restart on @district_index, @carried
 
-  saved.keep_place(saved.Place { district: @district.name, ball: @carried.0, barrels: @carried.1 })
+  slots.bookmark.set(Bookmark { district: @district.name, ball: @carried.0, barrels: @carried.1 })
 }
 
 // A job may be won by watching, by Skip, or by a reload that plays its last flush to the end.
 // A best job's stars are saved too, in case they were lost before.
 task save_stars {
-  restart on @jobs.map(job => job.stars()), saved.best_stars
+  restart on @jobs.map(job => job.stars()), records.best_stars
 
-  for job in @jobs { saved.record_stars(job) }
-  for best in saved.best_jobs { saved.record_stars(best else continue) }
+  for job in @jobs { records.record_stars(job) }
+  for best in records.best_jobs { records.record_stars(best else continue) }
 }
 
 // A flush may end in any of those ways too, or come with what another tab or an earlier page saved.
 // It's noted again if a notebook loses it, to damage or to two tabs that save at the same moment.
 task note_flushes {
-  restart on @jobs.map(job => (job.plans(), job.finished())), districts.map(saved.notebook_of)
+  restart on @jobs.map(job => (job.plans(), job.finished())), districts.map(records.notebook_of)
 
-  for job in @jobs { saved.note(job) }
+  for job in @jobs { records.note(job) }
 }
 
 // Without this, a move in this tab would save over the flushes that were made in another.
 task follow_other_tabs {
-  restart on districts.map(district => (saved.plans(district), saved.quota(district)))
+  restart on districts.map(
+    district => (slots.work.value.plans(district), slots.work.value.quota(district))
+  )
 
   for index, district in districts {
     shown = (@jobs[index].plans(), @jobs[index].quota)
-    if shown != (saved.plans(district), saved.quota(district)) {
-      @jobs[index] = saved.job_of(district)
+    if shown != (slots.work.value.plans(district), slots.work.value.quota(district)) {
+      @jobs[index] = slots.work.value.job(district)
     }
   }
 }

@@ -27,8 +27,16 @@ pub fn Work.quota(self, district: District) -> Int {
   if @quotas.get(district.name) == usual { usual } else { district.first_quota() }
 }
 
+pub fn Work.plans(self, district: District) -> List<Plan> { @flushes.get(district.name) else [] }
+
 pub fn Work.job(self, district: District) -> Job {
-  Job.restore(district, @flushes.get(district.name) else [], @quota(district))
+  Job.restore(district, @plans(district), @quota(district))
+}
+
+// Another version of the page may have saved one for a gate that isn't there.
+pub fn Work.draft(self, district: District) -> Plan? {
+  plan = try @drafts.get(district.name)
+  if district.entrances.has(plan.entrance) { plan } else { none }
 }
 
 // Every district but the named one has the flushes, plan, way back and quota that it had.
