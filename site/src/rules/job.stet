@@ -3,7 +3,7 @@ import ./flush { Flush, Plan }
 import ./sewer { Sewer }
 import ./silt { Silt }
 
-part proofs/job
+part quota, proofs/job
 
 // Trapping the quota wins a star, and keeping within each of the two limits wins another.
 pub data Contract { flushes: Int, quota: Int, spill_limit: Int, water_limit: Int }
@@ -21,22 +21,16 @@ pub data District {
   earlier_quota: Int? = none,
 }
 
-pub fn District.first_quota(self) -> Int { @earlier_quota else @contract.quota }
-
 // Plans are put in order by ball, smallest first, and then by gate and by barrels.
 pub fn District.rank(self, plan: Plan) -> (Int, Int, Int) {
   gate = @entrances.find(plan.entrance) else panic("there's no gate at this junction")
   (plan.ball.inches, gate, plan.barrels)
 }
 
-pub fn District.with_quota(self, quota: Int) -> District {
-  District { ..self, contract: Contract { ..@contract, quota } }
-}
-
 pub type Stage = planning | flushing | won | lost
 
 // `quota` is what the job is judged by. It's the contract's, unless the job was played to a higher
-// one that gave it another result (see `Job.restore`).
+// one that gave it another result (see quota.stet).
 pub type Job {
   pub readonly district: District,
   pub readonly flushes: List<Flush>,
@@ -91,31 +85,6 @@ pub fn Job.replay(take district: District, plans: [Plan]) -> Job {
   job
 }
 
-// Makes again a job that was played to `quota`, with the result that it had. It keeps that quota
-// only if the contract's would have ended it sooner, won it, or left it fewer units short.
-pub fn Job.restore(district: District, plans: [Plan], quota: Int) -> Job {
-  require quota >= district.contract.quota
-  spec was = Job.replay(district.with_quota(quota), plans)
-  claim result.district == district and result.flushes == was.flushes
-  claim result.stage() == was.stage() and result.stars() == was.stars()
-  claim if was.stage() == :lost { result.quota == quota }
-  claim result.quota
-    == if was.turns_on(district.contract.quota) { quota } else { district.contract.quota }
-
-  played = Job.replay(district.with_quota(quota), plans)
-  kept = if played.turns_on(district.contract.quota) { quota } else { district.contract.quota }
-  Job { district, flushes: played.flushes, quota: kept }
-}
-
-// Whether the job's result would be another if its quota had been this lower one.
-fn Job.turns_on(self, lower: Int) -> Bool {
-  match @stage() {
-    :lost => true
-    :planning | :flushing => @silt().trapped >= lower
-    :won => @rewound(1).silt().trapped >= lower
-  }
-}
-
 // The job as it would be once this plan had been flushed.
 pub fn Job.after(self, plan: Plan) -> Job {
   claim result.district == @district and result.quota == @quota and result.stage() != :flushing
@@ -160,6 +129,11 @@ pub fn Job.silt(self) -> read Silt {
     == if @flushes.is_empty() { @district.silt } else { @flushes[@flushes.size - 1].silt }
 
   if @flushes.last() is some(flush) { flush.silt } else { @district.silt }
+}
+
+// The silt that the flush with this index starts from.
+fn Job.silt_before(self, index: Int) -> read Silt {
+  if index == 0 { @district.silt } else { @flushes[index - 1].silt }
 }
 
 pub fn Job.spilled(self) -> Int {
@@ -271,9 +245,10 @@ pub fn Job.undo(edit self) {
   spec usual = old @district.contract.quota
   claim @quota == if @silt().trapped < usual { usual } else { old @quota }
 
+  // This comes first, since a job breaks its claims while it has lost the flush and kept the quota.
+  quota = @quota_after_undo()
   _ = @flushes.pop()
-  trapped = @flushes.last()?.silt.trapped else @district.silt.trapped
-  if trapped < @district.contract.quota { @quota = @district.contract.quota }
+  @quota = quota
 }
 
 // All the flushes but the latest.
@@ -289,7 +264,7 @@ pub fn Job.haul(self, index: Int) -> Haul {
   claim @district.sewer.in_rooms(earlier) + result.spilled == @district.sewer.in_rooms(later)
   claim result.trapped >= 0 and result.spilled >= 0
 
-  before = if index == 0 { @district.silt } else { @flushes[index - 1].silt }
+  before = @silt_before(index)
   after = @flushes[index].silt
   Haul {
     trapped: after.trapped - before.trapped,

@@ -28,7 +28,8 @@ pub fn Notebook.note(edit self, job: Job) {
   }
 
   // Only a better win takes the best job's place.
-  spec is_best = job.stage() == :won and beats(job, replay_win(job.district, old @best))
+  spec holder = Job.restore_win(job.district, old @best)
+  spec is_best = job.stage() == :won and if holder is some(best) { beats(job, best) } else { true }
   claim @best == if is_best { job.plans() } else { old @best }
 
   plans = job.plans()
@@ -37,7 +38,7 @@ pub fn Notebook.note(edit self, job: Job) {
     if not @tries.has(made) { @tries.push(made) }
   }
 
-  if job.stage() == :won and beats(job, replay_win(job.district, @best)) { @best = plans }
+  if @is_new_best(job) { @best = plans }
 }
 
 // Takes in the tries and the best job of another tab's notebook for the same district.
@@ -46,25 +47,19 @@ pub fn Notebook.merge(edit self, other: Notebook, district: District) {
   claim every made in other.tries { @tries.has(made) }
   claim every made in @tries { (old @tries).has(made) or other.tries.has(made) }
 
-  spec rival = replay_win(district, other.best)
-  spec is_best = rival.stage() == :won and beats(rival, replay_win(district, old @best))
+  spec holder = Job.restore_win(district, old @best)
+  spec is_best = Job.restore_win(district, other.best) is some(rival)
+    and if holder is some(best) { beats(rival, best) } else { true }
   claim @best == if is_best { other.best } else { old @best }
 
   known = Set.of(@tries)
   @tries += other.tries.filter(made => not known.has(made))
-  if other.best_job(district) is some(job) and beats(job, replay_win(district, @best)) {
-    @best = other.best
-  }
+  if other.best_job(district) is some(job) and @is_new_best(job) { @best = other.best }
 }
 
-// A win needs no quota saved with it. One under today's quota stops as soon as that's met, so plans
-// that go on to meet an earlier quota were played to that one.
-fn replay_win(district: District, plans: [Plan]) -> Job {
-  spec earlier = Job.restore(district, plans, district.first_quota())
-  claim result == if earlier.stage() == :won { earlier } else { Job.replay(district, plans) }
-
-  job = Job.restore(district, plans, district.first_quota())
-  if job.stage() == :won { job } else { Job.replay(district, plans) }
+fn Notebook.is_new_best(self, job: Job) -> Bool {
+  if job.stage() != :won { return false }
+  beats(job, @best_job(job.district) else return true)
 }
 
 // The better job has more stars, or else used fewer barrels, or else spilled less.
@@ -84,11 +79,9 @@ fn beats(job: Job, other: Job) -> Bool {
 
 // This is none until there has been a win, or if what's saved is damaged and doesn't win.
 pub fn Notebook.best_job(self, district: District) -> Job? {
-  claim (result is not none) == (replay_win(district, @best).stage() == :won)
-  claim if result is some(job) { job == replay_win(district, @best) }
+  claim result == Job.restore_win(district, @best)
 
-  job = replay_win(district, @best)
-  if job.stage() == :won { job } else { none }
+  Job.restore_win(district, @best)
 }
 
 // The plans that have been tried where this job stands, in order. What's saved may be damaged, so

@@ -21,10 +21,8 @@ pub data Work {
 
 Work is Json
 
-// Earlier pages saved no quota, and a damaged one is no better than none.
 pub fn Work.quota(self, district: District) -> Int {
-  usual = district.contract.quota
-  if @quotas.get(district.name) == usual { usual } else { district.first_quota() }
+  district.quota_played_to(@quotas.get(district.name))
 }
 
 pub fn Work.plans(self, district: District) -> List<Plan> { @flushes.get(district.name) else [] }
