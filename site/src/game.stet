@@ -1,5 +1,5 @@
 // What the player has chosen, and how each district's job stands.
-import ./bookmark { Bookmark, is_fresh_visit }
+import ./bookmark { Bookmark }
 import ./notice
 import ./records
 import ./rules/ball { Ball }
@@ -15,23 +15,18 @@ pub const longest_frame = 250.0
 // Every district keeps its job while the player looks at another.
 var jobs: List<Job> = districts.map(district => slots.work.value.job(district))
 
-// A reload goes back to where the tab was, and a fresh visit opens the first district with no star.
-var opening = if is_fresh_visit() { Bookmark {} } else { slots.bookmark.value }
-
-pub var district_index: Int =
-  districts.find_where(it => it.name == @opening.district) else records.best_stars.find(0) else 0
-
-// A district where nothing has been chosen yet starts with the ball and water from the one before.
-var carried: (Ball, Barrels) = (@opening.ball, @opening.barrels)
+// Where this tab is. Its slot only has a copy, for the next reload.
+var bookmark = Bookmark.opening(slots.bookmark.value, records.best_stars)
 
 // How far the running flush is toward its next tick, from 0 to 1.
 pub var part_tick = 0.0
 
+pub live district_index = @bookmark.district_index() else panic("the tab is in no district")
 pub live district = districts[@district_index]
 pub live job = @jobs[@district_index]
 pub live stage = @job.stage()
 
-pub live plan = plan_for(@job, @carried.0, @carried.1)
+pub live plan = plan_for(@job, @bookmark)
 pub live can_open_gate = @job.can_open_gate(@plan)
 pub live can_undo_start_over = slots.work.value.cleared.has(@district.name)
 
@@ -44,12 +39,13 @@ pub live tries = @book.tried(@job)
 // What came of the plan that's in the planner, if it's one of those.
 pub live tried: Job? = if @tries.has(@plan) { @job.after(@plan) } else { none }
 
-fn plan_for(job: Job, ball: Ball, barrels: Barrels) -> Plan {
+fn plan_for(job: Job, carried: Bookmark) -> Plan {
   if job.stage() == :planning and slots.work.value.draft(job.district) is some(draft) {
     return draft
   }
 
-  job.flushes.last()?.plan else Plan { ball, entrance: job.district.entrances[0], barrels }
+  job.flushes.last()?.plan
+    else Plan { ball: carried.ball, entrance: job.district.entrances[0], barrels: carried.barrels }
 }
 
 // Every move ends here. It's the next chance to save whatever couldn't be saved before.
@@ -65,8 +61,7 @@ fn keep_flushes(job: Job, is_new: Bool = false) {
 }
 
 pub fn visit(index: Int) {
-  @carried = (@plan.ball, @plan.barrels)
-  @district_index = index
+  @bookmark = Bookmark { district: districts[index].name, ball: @plan.ball, barrels: @plan.barrels }
   finish_move()
 }
 
@@ -123,10 +118,10 @@ pub fn bring_back_best_job() {
   @jobs[@district_index] = slots.work.value.job(@district)
 }
 
-task keep_place {
-  restart on @district_index, @carried
+task save_bookmark {
+  restart on @bookmark
 
-  slots.bookmark.set(Bookmark { district: @district.name, ball: @carried.0, barrels: @carried.1 })
+  slots.bookmark.set(@bookmark)
 }
 
 // A job may be won by watching, by Skip, or by a reload that plays its last flush to the end.
