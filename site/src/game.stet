@@ -12,8 +12,13 @@ import ./slots
 // A hidden tab gets no frames, so any longer gap between two counts as this many milliseconds.
 pub const longest_frame = 250.0
 
-// Every district keeps its job while the player looks at another.
-var jobs: List<Job> = districts.map(district => slots.work.value.job(district))
+// The saved work leads. It says which flushes each district has had, and every move that changes
+// them changes it.
+live work = slots.work.value
+
+// The jobs follow it, by `follow_work`. They're its plans played out, and all that they add is how
+// far a running flush has got.
+var jobs: List<Job> = districts.map(district => @work.job(district))
 
 // Where this tab is. Its slot only has a copy, for the next reload.
 var bookmark = Bookmark.opening(slots.bookmark.value, records.best_stars)
@@ -28,7 +33,7 @@ pub live stage = @job.stage()
 
 pub live plan = plan_for(@job, @bookmark)
 pub live can_open_gate = @job.can_open_gate(@plan)
-pub live can_undo_start_over = slots.work.value.cleared.has(@district.name)
+pub live can_undo_start_over = @work.cleared.has(@district.name)
 
 live book = records.notebook_of(@district)
 pub live best_job = records.best_jobs[@district_index]
@@ -40,10 +45,7 @@ pub live tries = @book.tried(@job)
 pub live tried: Job? = if @tries.has(@plan) { @job.after(@plan) } else { none }
 
 fn plan_for(job: Job, carried: Bookmark) -> Plan {
-  if job.stage() == :planning and slots.work.value.draft(job.district) is some(draft) {
-    return draft
-  }
-
+  if job.stage() == :planning and @work.draft(job.district) is some(draft) { return draft }
   job.flushes.last()?.plan
     else Plan { ball: carried.ball, entrance: job.district.entrances[0], barrels: carried.barrels }
 }
@@ -56,8 +58,11 @@ fn change_work(make_change: pure fn(edit Work), is_of_flush: Bool = false) {
   finish_move()
 }
 
-fn keep_flushes(job: Job, is_new: Bool = false) {
-  change_work(it => it.keep_flushes(job.district.name, job.plans(), job.quota), is_of_flush: is_new)
+// This job is just what the work will hold, so it's shown as it is and isn't played again. That's
+// what leaves a new flush running, to be watched.
+fn keep_job(take job: Job, is_of_flush: Bool = false) {
+  change_work(it => it.keep_job(job), is_of_flush: is_of_flush)
+  @jobs[@district_index] = job
 }
 
 pub fn visit(index: Int) {
@@ -78,8 +83,9 @@ pub fn choose_entrance(entrance: Int) {
 }
 
 pub fn open_gate() {
-  @jobs[@district_index].open_gate(@plan)
-  keep_flushes(@job, is_new: true)
+  var opened = @job
+  opened.open_gate(@plan)
+  keep_job(opened, is_of_flush: true)
 }
 
 pub fn skip() {
@@ -90,32 +96,22 @@ pub fn skip() {
 // The plan that's taken back is left in the planner, since the player will want to adjust it.
 pub fn undo() {
   choose(@job.flushes.last()?.plan else return)
-  @jobs[@district_index].undo()
-  keep_flushes(@job)
+  keep_job(@job.rewound(1))
 }
 
 pub fn start_over() {
   (name, first) = (@district.name, @job.flushes.first()?.plan else return)
   change_work(it => it.start_over(name, first))
-  @jobs[@district_index] = Job(@district)
 }
 
 pub fn undo_start_over() {
   name = @district.name
   change_work(it => it.undo_start_over(name))
-  @jobs[@district_index] = slots.work.value.job(@district)
 }
 
 pub fn bring_back_best_job() {
   best = @best_job else return
-  change_work(it => {
-    // Saved flushes that can't be played aren't in the logbook, so they mustn't stand in the way.
-    playable = it.job(best.district)
-    it.keep_flushes(best.district.name, playable.plans(), playable.quota)
-    it.bring_back(best.district.name, best.plans(), best.quota)
-  })
-
-  @jobs[@district_index] = slots.work.value.job(@district)
+  change_work(it => it.bring_back(best))
 }
 
 task save_bookmark {
@@ -141,17 +137,12 @@ task note_flushes {
   for job in @jobs { records.note(job) }
 }
 
-// Without this, a move in this tab would save over the flushes that were made in another.
-task follow_other_tabs {
-  restart on districts.map(
-    district => (slots.work.value.plans(district), slots.work.value.quota(district))
-  )
+// Whether it was this tab or another that changed the work, a job that differs is made again.
+task follow_work {
+  restart on districts.map(district => (@work.plans(district), @work.quota(district)))
 
   for index, district in districts {
-    shown = (@jobs[index].plans(), @jobs[index].quota)
-    if shown != (slots.work.value.plans(district), slots.work.value.quota(district)) {
-      @jobs[index] = slots.work.value.job(district)
-    }
+    if not @work.holds(@jobs[index]) { @jobs[index] = @work.job(district) }
   }
 }
 

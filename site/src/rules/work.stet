@@ -31,6 +31,11 @@ pub fn Work.job(self, district: District) -> Job {
   Job.restore(district, @plans(district), @quota(district))
 }
 
+// Whether this job has the saved plans and quota, however far its latest flush has got.
+pub fn Work.holds(self, job: Job) -> Bool {
+  job.plans() == @plans(job.district) and job.quota == @quota(job.district)
+}
+
 // Another version of the page may have saved one for a gate that isn't there.
 pub fn Work.draft(self, district: District) -> Plan? {
   plan = try @drafts.get(district.name)
@@ -54,14 +59,15 @@ spec fn Work.has_flushes(self, name: Str) -> Bool {
 }
 
 // Once a gate has opened, there's no going back to what Start over took.
-pub fn Work.keep_flushes(edit self, name: Str, plans: [Plan], quota: Int) {
+pub fn Work.keep_job(edit self, job: Job) {
+  spec name = job.district.name
   claim @keeps_others(old self, name) and identical(@drafts, old @drafts)
-  claim @flushes.get(name) == plans and @quotas.get(name) == quota
-  claim @cleared.get(name) == if plans.is_empty() { (old @cleared).get(name) } else { none }
+  claim @flushes.get(name) == job.plans() and @quotas.get(name) == job.quota
+  claim @cleared.get(name) == if job.flushes.is_empty() { (old @cleared).get(name) } else { none }
 
-  @flushes[name] = plans
-  @quotas[name] = quota
-  if not plans.is_empty() { _ = @cleared.swap_remove(name) }
+  @flushes[job.district.name] = job.plans()
+  @quotas[job.district.name] = job.quota
+  if not job.flushes.is_empty() { _ = @cleared.swap_remove(job.district.name) }
 }
 
 // Another tab may just have started over, and what that one took mustn't be replaced with nothing.
@@ -90,16 +96,21 @@ pub fn Work.undo_start_over(edit self, name: Str) {
   if quota is some(units) { @quotas[name] = units } else { _ = @quotas.swap_remove(name) }
 }
 
-// Another tab may just have opened the gate, and its flush mustn't be replaced.
-pub fn Work.bring_back(edit self, name: Str, plans: [Plan], quota: Int) {
+// Another tab may just have opened the gate, and its flush mustn't be replaced. Saved flushes that
+// can't be played aren't in the logbook, so they don't stand in the way.
+pub fn Work.bring_back(edit self, job: Job) {
+  spec name = job.district.name
+  spec is_begun = (old @flushes).get(name) is some(plans)
+    and any plan in plans { Job(job.district).can_open_gate(plan) }
   claim @keeps_others(old self, name)
-  claim if old @has_flushes(name) {
+  claim if is_begun {
     identical(self, old self)
   } else {
-    @flushes.get(name) == plans
-      and @quotas.get(name) == quota
-      and (plans.is_empty() or not @cleared.has(name))
+    @flushes.get(name) == job.plans()
+      and @quotas.get(name) == job.quota
+      and (job.flushes.is_empty() or not @cleared.has(name))
   }
 
-  if @flushes.get(name)?.is_empty() else true { @keep_flushes(name, plans, quota) }
+  fresh = Job(job.district)
+  if not @plans(job.district).any(plan => fresh.can_open_gate(plan)) { @keep_job(job) }
 }
