@@ -1,13 +1,13 @@
 import test_tabs { BoundingBox, css, role }
-import ./helpers { open_game }
+import ./helpers { district_shown, open_game }
 
 with test_tabs
 
 test "each district can be visited" {
   tab = open_game()
-  expect tab.texts(css("h2")) == ["Mudlark Lane"]
+  expect district_shown(tab) == "Mudlark Lane"
   tab.click("Bath Street")
-  expect tab.texts(css("h2")) == ["Bath Street"]
+  expect district_shown(tab) == "Bath Street"
   expect tab.is_visible(role(:img, "A cutaway of the sewer under Bath Street"))
 }
 

@@ -1,5 +1,5 @@
-import test_tabs { css }
-import ./helpers { best_job, figures, flush, open_game, planned, play }
+import test_tabs
+import ./helpers { best_job, figures, flush, open_game, planned, plans_in, play }
 
 with test_tabs
 
@@ -15,12 +15,12 @@ test "the best job outlasts worse ones, and comes back to be undone a flush at a
     "Trapped 290, spilled 2, used 70 barrels",
   ]
   for (plans, best) in [
-    ("Duchess A 30,Bulldog B 40", first),
-    ("Duchess A 25,Bulldog B 50", first),
-    ("Duchess A 25,Bulldog B 45", cleaner),
+    ("Duchess A 30, Bulldog B 40", first),
+    ("Duchess A 25, Bulldog B 50", first),
+    ("Duchess A 25, Bulldog B 45", cleaner),
     ("Duchess A 40", cleaner),
   ] {
-    for plan in plans.split(',') { play(tab, plan) }
+    play(tab, plans)
     tab.click("Start over")
     expect best_job(tab) == best
   }
@@ -28,7 +28,7 @@ test "the best job outlasts worse ones, and comes back to be undone a flush at a
   expect tab.is_visible("Undo start over")
   tab.click("Bring back best job")
   expect figures(tab) == ["290", "2", "70"] and tab.is_visible("A splendid job!")
-  expect tab.count(css(".logbook tbody tr")) == 2
+  expect plans_in(tab, :logbook) == ["Duchess A 25", "Bulldog B 45"]
   tab.click("Undo")
   expect figures(tab) == ["0", "2", "25"] and planned(tab) == "Bulldog B 45"
   tab.click("Undo")

@@ -1,5 +1,7 @@
 import test_tabs { BrowserTab, css, wait }
-import ./helpers { best_job, figures, flush, listed_tries, open_game, planned, play }
+import ./helpers {
+  best_job, figures, flush, listed_tries, open_game, planned, play, stars_in_report,
+}
 
 with test_tabs
 
@@ -34,7 +36,7 @@ test "the foreman names a ball and gate, and then the water, and leaves the rest
   tab.click("Open the gate")
   expect not tab.is_visible("Ask the foreman") and said(tab) == ""
   tab.click("Skip to the end")
-  expect figures(tab) == ["335", "11", "60"] and tab.count(css(".report .lit")) == 3
+  expect figures(tab) == ["335", "11", "60"] and stars_in_report(tab) == 3
   expect not tab.is_visible("Ask the foreman")
 }
 
@@ -49,18 +51,18 @@ test "after a lost job he says how many flushes to take back, and then how to wi
   }
 
   expect obey(tab) == "Duchess A 60"
-  expect figures(tab) == ["330", "11", "70"] and tab.count(css(".report .lit")) == 3
+  expect figures(tab) == ["330", "11", "70"] and stars_in_report(tab) == 3
 }
 
 test "he's offered after a win of one star or two" {
   tab = open_game()
   tab.click("Sexton's Close")
   for _ in 0..2 { flush(tab, 60) }
-  expect tab.count(css(".report .lit")) == 1
+  expect stars_in_report(tab) == 1
   expect ask(tab) == "“Take back 2 flushes, and ask me again.”"
   tab.click("Start over")
   for barrels in [40, 80] { flush(tab, barrels) }
-  expect tab.count(css(".report .lit")) == 2
+  expect stars_in_report(tab) == 2
   expect ask(tab) == "“Take back 1 flush, and ask me again.”"
 }
 
@@ -74,7 +76,7 @@ test "he leaves his own job for a flush that saves water" {
 test "he leads a job that has strayed back to his own" {
   tab = open_game()
   tab.click("The Grand Collector")
-  for plan in ["Duchess A 35", "Bulldog C 25", "Terrier B 50"] { play(tab, plan) }
+  play(tab, "Duchess A 35, Bulldog C 25, Terrier B 50")
   expect ask(tab) == "“Take back 1 flush, and ask me again.”"
   tab.click("Undo")
   expect ask(tab) == "“Send the Bulldog in at gate A.”"
@@ -85,7 +87,7 @@ test "in The Grand Collector he wins in three flushes, with less water than his 
   tab = open_game()
   tab.click("The Grand Collector")
   for plan in ["Duchess A 35", "Bulldog C 25", "Bulldog A 70"] { expect obey(tab) == plan }
-  expect figures(tab) == ["565", "65", "130"] and tab.count(css(".report .lit")) == 3
+  expect figures(tab) == ["565", "65", "130"] and stars_in_report(tab) == 3
 }
 
 test "his advice goes when another tab flushes, and doesn't come back with Undo" {

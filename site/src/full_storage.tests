@@ -1,17 +1,14 @@
 // Play while storage is full, and what's saved once there's room again.
 import random
 import test_tabs { BrowserTab, css, open_blank_tab }
-import ./helpers { best_job, figures, flush, listed_tries, open_game, planned, play, stars_in_nav }
+import ./helpers {
+  best_job, figures, flush, listed_tries, open_game, planned, plans_in, play, stars_in_nav,
+  stars_in_report,
+}
 
 with test_tabs
 
 const notice = "Your changes couldn't be saved on this device."
-
-// Each flush's ball, gate and barrels.
-fn logbook(tab: BrowserTab) -> List<Text> {
-  cells = tab.texts(css(".logbook tbody tr > :is(:nth-child(2), :nth-child(3), :nth-child(5))"))
-  cells.chunks(3).map(row => row.join(" "))
-}
 
 test "a tab that couldn't save saves again once there's room, and another tab's work stands" {
   set_time_limit(120s)
@@ -23,15 +20,16 @@ test "a tab that couldn't save saves again once there's room, and another tab's 
   flush(second, 30)
   first.click("Dismiss")
   first.click("Pudding Row")
-  for plan in ["Duchess A 25", "Bulldog B 40"] { play(first, plan) }
+  play(first, "Duchess A 25, Bulldog B 40")
   expect not first.is_visible(notice)
   first.reload()
   first.click("Pudding Row")
-  expect logbook(first) == ["Duchess A 25", "Bulldog B 40"] and figures(first) == ["290", "2", "65"]
-  expect first.count(css(".report .lit")) == 3
+  expect plans_in(first, :logbook) == ["Duchess A 25", "Bulldog B 40"]
+    and figures(first) == ["290", "2", "65"]
+  expect stars_in_report(first) == 3
   expect best_job(first)[..2] == ["3", "Duchess A 25, Bulldog B 40"]
   first.click("Mudlark Lane")
-  expect logbook(first) == ["Duchess A 30"] and figures(first) == ["0", "2", "30"]
+  expect plans_in(first, :logbook) == ["Duchess A 30"] and figures(first) == ["0", "2", "30"]
 }
 
 test "a flush that can't be saved brings back a notice that was dismissed" {
@@ -54,7 +52,7 @@ test "the notice goes at a move that has room, which saves the flush that had no
   tab.set_storage_full(false)
   expect tab.is_visible(notice)
   tab.click(each("Skip to the end", "Bath Street", "Follow the ball"))
-  expect not tab.is_visible(notice) and logbook(open_game()) == ["Duchess A 20"]
+  expect not tab.is_visible(notice) and plans_in(open_game(), :logbook) == ["Duchess A 20"]
 }
 
 test "a tab that slept through another's save doesn't save over it" {
@@ -66,7 +64,7 @@ test "a tab that slept through another's save doesn't save over it" {
   tab.store(:local, "sewer-ball-work", theirs, is_heard: false)
   tab.type("Water", "45")
   tab.reload()
-  expect logbook(tab) == ["Duchess A 30"] and planned(tab) == "Duchess A 45"
+  expect plans_in(tab, :logbook) == ["Duchess A 30"] and planned(tab) == "Duchess A 45"
 }
 
 test "of a best job that couldn't be saved and another tab's, the better one is kept" {
@@ -79,7 +77,8 @@ test "of a best job that couldn't be saved and another tab's, the better one is 
   flush(second, theirs)
   second.reload()
   second.click("Mudlark Lane")
-  expect logbook(second) == ["Duchess A {theirs}"] and best_job(second)[1] == "Duchess A 65"
+  expect plans_in(second, :logbook) == ["Duchess A {theirs}"]
+    and best_job(second)[1] == "Duchess A 65"
 }
 
 const progress = "sewer-ball-progress"
@@ -96,7 +95,7 @@ test "stars that were won with storage full outlast Start over, and the loss of 
   for visit in 0..2 {
     tab.reload()
     tab.click("Mudlark Lane")
-    expect stars_in_nav(tab) == [3, 0, 0, 0, 0, 0] and logbook(tab) == ["Duchess A 20"]
+    expect stars_in_nav(tab) == [3, 0, 0, 0, 0, 0] and plans_in(tab, :logbook) == ["Duchess A 20"]
     expect best_job(tab)[1] == "Duchess A 65"
     expect stars_kept_in(tab, progress, "visit {visit}") == [3, 0, 0, 0, 0, 0]
     tab.store(:local, progress, none, is_heard: false)
@@ -148,7 +147,7 @@ fn desks(tab: BrowserTab, has_plan: [Bool]) -> List<Desk> {
   for at, name in places {
     tab.click(name)
     found.push(Desk {
-      logbook: logbook(tab),
+      logbook: plans_in(tab, :logbook),
       plan: if has_plan[at] { planned(tab) } else { none },
       tries: listed_tries(tab),
       buttons: tab.texts(css(".strip button")),
@@ -163,9 +162,9 @@ fn desks(tab: BrowserTab, has_plan: [Bool]) -> List<Desk> {
 fn make_move(tab: BrowserTab, edit rng: random.Rng, barrels: Int) -> Bool {
   offered = tab.texts(css(".strip button:not(.primary)"))
   if tab.is_enabled("Open the gate") and (offered.is_empty() or rng.below(3) > 0) {
-    before = logbook(tab)
+    before = plans_in(tab, :logbook)
     flush(tab, barrels)
-    expect logbook(tab) == before + ["Duchess A {barrels}"]
+    expect plans_in(tab, :logbook) == before + ["Duchess A {barrels}"]
     return true
   }
 

@@ -1,10 +1,13 @@
 import random
-import test_tabs { BrowserTab, Role, becomes_true, css, role, wait }
-import ./helpers { best_job, make_plan, figures, flush, open_game, planned, play, stars_in_nav }
+import test_tabs { BrowserTab, Role, becomes_true, role, wait }
+import ./helpers {
+  account, best_job, district_shown, figures, flush, make_plan, open_game, planned, plans_in, play,
+  stars_in_nav,
+}
 
 with test_tabs
 
-fn barrels_used(tab: BrowserTab) -> Text { tab.texts(css(".tally strong"))[2] }
+fn barrels_used(tab: BrowserTab) -> Text { figures(tab)[2] }
 
 test "Undo and Start over touch only the district that's showing" {
   tab = open_game()
@@ -39,7 +42,7 @@ test "a flush doesn't race ahead to make up for the time that its tab was hidden
   wait(60s)
   tab.show()
   wait(1s)
-  expect tab.is_visible("Skip to the end") and tab.texts(css(".tally strong"))[0] == "0"
+  expect tab.is_visible("Skip to the end") and figures(tab)[0] == "0"
 }
 
 test "a job that's half done is still there after a reload, and can be undone" {
@@ -51,8 +54,6 @@ test "a job that's half done is still there after a reload, and can be undone" {
   tab.click("Undo")
   expect barrels_used(tab) == "10" and tab.value("Water") == "15"
 }
-
-fn district_shown(tab: BrowserTab) -> Text { tab.texts(css("h2"))[0] }
 
 test "a reload keeps the plan that was carried into the next district" {
   tab = open_game()
@@ -146,13 +147,7 @@ type Move =
   | other_tab
   | reload
 
-fn logged_barrels(tab: BrowserTab) -> List<Int> {
-  tab.texts(css(".logbook tbody tr > :nth-child(5)")).filter_map(text => text.to_int())
-}
-
-fn tried_barrels(tab: BrowserTab) -> List<Int> {
-  tab.texts(css(".tries tbody tr > :nth-child(4)")).filter_map(text => text.to_int())
-}
+fn as_plans(amounts: [Int]) -> List<Text> { amounts.map(barrels => "Duchess A {barrels}") }
 
 // The model has the barrels of each district's flushes, which are all too small to win, and of
 // those that Start over took. It also has every run of flushes that there has ever been.
@@ -184,18 +179,19 @@ fn follow_model(moves: [Move]) {
     }
 
     tabs[side].click(names[place])
-    expect logged_barrels(tabs[side]) == model[place]
+    expect plans_in(tabs[side], :logbook) == as_plans(model[place])
     expect tabs[side].is_visible("Undo start over") == not taken[place].is_empty()
-    expect tried_barrels(tabs[side])
-      == [10, 15].filter(it => played[place].has(model[place] + [it]))
+    expect plans_in(tabs[side], :tries)
+      == as_plans([10, 15].filter(it => played[place].has(model[place] + [it])))
   }
 
   tabs[side].reload()
   for at, name in names {
     tabs[side].click(name)
-    expect logged_barrels(tabs[side]) == model[at]
+    expect plans_in(tabs[side], :logbook) == as_plans(model[at])
     expect tabs[side].is_visible("Undo start over") == not taken[at].is_empty()
-    expect tried_barrels(tabs[side]) == [10, 15].filter(it => played[at].has(model[at] + [it]))
+    expect plans_in(tabs[side], :tries)
+      == as_plans([10, 15].filter(it => played[at].has(model[at] + [it])))
   }
 }
 
@@ -224,7 +220,7 @@ test "a flush that's being watched can be cleared and brought back from another 
   second.click("Start over")
   expect barrels_used(first) == "0"
   first.click("Undo start over")
-  expect first.texts(css(".tally strong")) == ["334", "12", "65"]
+  expect figures(first) == ["334", "12", "65"]
   expect first.screen() == second.screen()
 }
 
@@ -251,10 +247,10 @@ test "the six districts can be won in order, and a fresh visit then opens the fi
   tab = open_game()
   for index, plans in winning_jobs {
     if index > 0 { tab.click("Next district") }
-    for plan in plans.split_text(", ") { play(tab, plan) }
+    play(tab, plans)
     if index == 1 {
       expect district_shown(tab) == "Pudding Row"
-      expect tab.has_text(css(".account"), ", with 1 barrel still behind it.")
+      expect account(tab).contains(", with 1 barrel still behind it.")
     }
   }
 

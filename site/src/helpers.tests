@@ -1,4 +1,4 @@
-// Steps that the page's tests share.
+// The steps that the page's tests share, and their ways of reading it.
 import test_tabs { BrowserTab, TestColor, css, open_blank_tab, wait }
 import ./picture/layout { Point }
 
@@ -48,10 +48,13 @@ pub fn make_plan(tab: BrowserTab, plan: Str) {
   tab.type("Water", barrels)
 }
 
-pub fn play(tab: BrowserTab, plan: Str) {
-  make_plan(tab, plan)
-  tab.click("Open the gate")
-  tab.click("Skip to the end")
+// Flushes each of some plans that are written as in "Duchess A 25, Bulldog B 40".
+pub fn play(tab: BrowserTab, plans: Str) {
+  for plan in plans.split_text(", ") {
+    make_plan(tab, plan)
+    tab.click("Open the gate")
+    tab.click("Skip to the end")
+  }
 }
 
 // What's in the planner, written in the same way.
@@ -66,10 +69,36 @@ pub fn planned(tab: BrowserTab) -> Text {
 // What's trapped, what's spilled and the barrels used.
 pub fn figures(tab: BrowserTab) -> List<Text> { tab.texts(css(".tally strong")) }
 
-// Each try's ball, gate, ending, barrels, trapped and spilled.
-pub fn listed_tries(tab: BrowserTab) -> List<Text> {
-  tab.texts(css(".tries tbody :is(td, th)")).chunks(6).map(cells => cells.join(" "))
+pub fn district_shown(tab: BrowserTab) -> Text { tab.texts(css("h2")).join(", ") }
+
+// The contract's three terms.
+pub fn terms(tab: BrowserTab) -> List<Text> { tab.texts(css(".tally li > span:nth-child(2)")) }
+
+// The report's heading, and what it says of the latest flush.
+pub fn verdict(tab: BrowserTab) -> Text { tab.texts(css(".account strong"))[0] }
+pub fn account(tab: BrowserTab) -> Text { tab.texts(css(".account p"))[0] }
+
+pub type Book = logbook | tries
+
+// Each row's ball, gate, ending, barrels, trapped and spilled. The logbook's begin with a number.
+pub fn rows_in(tab: BrowserTab, book: Book) -> List<List<Text>> {
+  cells = tab.texts(css(".{book.name} tbody :is(td, th)"))
+  cells.chunks(if book == :logbook { 7 } else { 6 }).map(row => row.map(cell => copy cell))
 }
+
+// Just each row's plan, as in "Duchess A 65".
+pub fn plans_in(tab: BrowserTab, book: Book) -> List<Text> {
+  rows_in(tab, book).map(row => {
+    [.., ball, gate, _, barrels, _, _] = row else panic("the row is too short")
+    "{ball} {gate} {barrels}"
+  })
+}
+
+pub fn listed_tries(tab: BrowserTab) -> List<Text> {
+  rows_in(tab, :tries).map(row => row.join(" "))
+}
+
+pub fn stars_in_report(tab: BrowserTab) -> Int { tab.count(css(".report .lit")) }
 
 pub fn stars_in_nav(tab: BrowserTab) -> List<Int> {
   List.filled_by(6, index => tab.count(css("nav button:nth-child({index + 1}) .lit")))

@@ -1,5 +1,5 @@
 import test_tabs { css }
-import ./helpers { flush, open_game }
+import ./helpers { figures, flush, open_game, plans_in, rows_in }
 
 with test_tabs
 
@@ -11,14 +11,14 @@ test "the logbook lists each finished flush, and its rows add up to the totals" 
   tab.click("Gate B")
   tab.type("Water", "40")
   tab.click("Open the gate")
-  expect tab.count(css(".logbook tbody tr")) == 1
+  expect plans_in(tab, :logbook) == ["Duchess A 25"]
   tab.click("Skip to the end")
 
-  cells = tab.texts(css(".logbook tbody :is(td, th)"))
-  expect cells[..3] == ["1", "Duchess", "A"] and cells[3].starts_with("It ran out of water")
-  expect cells[7..12] == ["2", "Bulldog", "B", "It reached the trap.", "40"]
-  totals = [5, 6, 4].map(at => (cells[at].to_int() else 0) + (cells[at + 7].to_int() else 0))
-  expect totals == [290, 2, 65] and tab.texts(css(".tally strong")) == ["290", "2", "65"]
+  [first, second] = rows_in(tab, :logbook) else panic("there aren't two rows")
+  expect first[..3] == ["1", "Duchess", "A"] and first[3].starts_with("It ran out of water")
+  expect second[..5] == ["2", "Bulldog", "B", "It reached the trap.", "40"]
+  totals = [5, 6, 4].map(at => (first[at].to_int() else 0) + (second[at].to_int() else 0))
+  expect totals == [290, 2, 65] and figures(tab) == ["290", "2", "65"]
 
   tab.click("Start over")
   expect tab.count(css(".logbook")) == 0

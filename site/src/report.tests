@@ -1,16 +1,17 @@
-import test_tabs { BrowserTab, becomes_true, css, wait }
-import ./helpers { make_plan, color_at, figures, flush, is_silt, open_game }
+import test_tabs { becomes_true, css, wait }
+import ./helpers {
+  account, color_at, district_shown, figures, flush, is_silt, make_plan, open_game, plans_in,
+  stars_in_nav, stars_in_report, terms, verdict,
+}
 
 with test_tabs
-
-fn report(tab: BrowserTab) -> List<Text> { tab.texts(css(".account > *")) }
 
 // The tunnels have 18, 26 and 17 cells, at depths of 7, 7 and 2, and the drifts add 40 and 54.
 test "the contract starts with all the silt settled" {
   tab = open_game()
-  expect tab.texts(css(".tally li > span:nth-child(2)"))
+  expect terms(tab)
     == ["Trap at least 300 units", "Spill at most 20 units", "Use at most 70 barrels"]
-  expect figures(tab) == ["0", "0", "0"] and report(tab)[0] == "3 flushes left"
+  expect figures(tab) == ["0", "0", "0"] and verdict(tab) == "3 flushes left"
   expect tab.is_visible("436 settled + 0 suspended + 0 trapped = 436")
 }
 
@@ -29,44 +30,43 @@ test "a good flush wins three stars, and leads on to the next district" {
   flush(tab, 65)
   expect figures(tab) == ["334", "12", "65"] and tab.count(css(".tally .lit")) == 3
   expect tab.texts(css(".spill")) == ["12 units in the wine cellar"]
-  expect report(tab) == [
-    "A splendid job!",
-    "The Duchess reached the trap, with 8 barrels still behind it. It trapped 334 and spilled 12.",
-  ]
+  expect verdict(tab) == "A splendid job!"
+  expect account(tab)
+    == "The Duchess reached the trap, with 8 barrels still behind it. It trapped 334 and spilled 12."
   expect tab.is_visible(css(".report [aria-label='3 of 3 stars']"))
     and tab.is_disabled("Open the gate")
   tab.double_click("Next district")
-  expect tab.texts(css("h2")) == ["Pudding Row"] and figures(tab) == ["0", "0", "0"]
+  expect district_shown(tab) == "Pudding Row" and figures(tab) == ["0", "0", "0"]
 }
 
 test "wasted water costs a star" {
   tab = open_game()
   flush(tab, 75)
-  expect report(tab)[0] == "The quota is met, but too much water was used"
-  expect tab.texts(css(".tally .broken strong")) == ["75"] and tab.count(css(".report .lit")) == 2
+  expect verdict(tab) == "The quota is met, but too much water was used"
+  expect tab.texts(css(".tally .broken strong")) == ["75"] and stars_in_report(tab) == 2
 }
 
 test "the report says where a ball went wrong" {
   tab = open_game()
   tab.click("Pudding Row")
   flush(tab, 80)
-  expect report(tab)[0] == "2 flushes left"
-    and report(tab)[1].starts_with("The Duchess wedged at the narrows")
+  expect verdict(tab) == "2 flushes left"
+    and account(tab).starts_with("The Duchess wedged at the narrows")
   tab.click("Start over")
   tab.click("Terrier, 32 inches")
   flush(tab, 100)
-  expect report(tab)[1].starts_with("The Terrier burst into the bakery")
+  expect account(tab).starts_with("The Terrier burst into the bakery")
 }
 
 test "a lost job can be undone a flush at a time, and each plan comes back to be changed" {
   tab = open_game()
   for barrels in [10, 15, 10] { flush(tab, barrels) }
-  expect report(tab)[0] == "Out of flushes, and 300 units short" and figures(tab)[2] == "35"
+  expect verdict(tab) == "Out of flushes, and 300 units short" and figures(tab)[2] == "35"
   expect tab.is_disabled("Open the gate") and not tab.is_visible("Next district")
   tab.click("Undo")
   tab.click("Undo")
-  expect report(tab)[0] == "2 flushes left" and tab.value("Water") == "15"
-  expect report(tab)[1] == "The Duchess ran out of water after 11 feet. It trapped 0 and spilled 0."
+  expect verdict(tab) == "2 flushes left" and tab.value("Water") == "15"
+  expect account(tab) == "The Duchess ran out of water after 11 feet. It trapped 0 and spilled 0."
 }
 
 test "a second click on Skip doesn't land on the buttons that replace it" {
@@ -111,7 +111,7 @@ test "a limit that's met exactly keeps its star" {
 test "a stranded ball's distance counts every tunnel that it went through" {
   tab = open_game()
   flush(tab, 60)
-  expect report(tab)[1].starts_with("The Duchess ran out of water after 71 feet.")
+  expect account(tab).starts_with("The Duchess ran out of water after 71 feet.")
 }
 
 test "watching to the end shows just what skipping does, and Undo brings back the screen before" {
@@ -150,10 +150,10 @@ test "a quota that's met exactly lights its star, and no star is lit before the 
   tab.click("Duchess, 56 inches")
   flush(tab, 70)
   expect figures(tab) == ["300", "53", "120"] and tab.count(css(".tally .goal .lit")) == 1
-  expect tab.count(css(".tally .lit")) == 1 and tab.count(css(".report .lit")) == 1
+  expect tab.count(css(".tally .lit")) == 1 and stars_in_report(tab) == 1
 
   // The report is of the latest flush alone.
-  expect report(tab)[1].ends_with("It trapped 300 and spilled {53 - spilled_before}.")
+  expect account(tab).ends_with("It trapped 300 and spilled {53 - spilled_before}.")
 }
 
 test "the last district lists each room's spill, and its win leads nowhere" {
@@ -166,12 +166,10 @@ test "the last district lists each room's spill, and its win leads nowhere" {
     flush(tab, barrels)
   }
 
-  expect figures(tab) == ["561", "60", "135"] and report(tab)[0] == "A splendid job!"
+  expect figures(tab) == ["561", "60", "135"] and verdict(tab) == "A splendid job!"
   expect tab.texts(css(".spill")) == ["13 units in the bakery", "47 units in the wine cellar"]
   expect not tab.is_visible("Next district")
 }
-
-fn logbook_rows(tab: BrowserTab) -> Int { tab.count(css(".logbook tbody tr")) }
 
 test "Undo start over brings back a win, and Undo then takes one flush at a time" {
   tab = open_game()
@@ -180,14 +178,15 @@ test "Undo start over brings back a win, and Undo then takes one flush at a time
   before = tab.screen()
   expect figures(tab) == ["374", "13", "100"] and not tab.is_visible("Undo start over")
   tab.click("Start over")
-  expect figures(tab) == ["0", "0", "0"] and report(tab)[0] == "3 flushes left"
+  expect figures(tab) == ["0", "0", "0"] and verdict(tab) == "3 flushes left"
   expect not tab.is_visible(css(".logbook")) and tab.value("Water") == "40"
   expect tab.texts(css(".strip button")) == ["Undo start over"]
   tab.click("Undo start over")
-  expect figures(tab) == ["374", "13", "100"] and report(tab)[0] == "A splendid job!"
-  expect logbook_rows(tab) == 2 and tab.screen() == before
+  expect figures(tab) == ["374", "13", "100"] and verdict(tab) == "A splendid job!"
+  expect plans_in(tab, :logbook) == ["Duchess A 40", "Duchess A 60"] and tab.screen() == before
   tab.click("Undo")
-  expect figures(tab) == ["0", "13", "40"] and logbook_rows(tab) == 1 and tab.value("Water") == "60"
+  expect figures(tab) == ["0", "13", "40"] and tab.value("Water") == "60"
+  expect plans_in(tab, :logbook) == ["Duchess A 40"]
 }
 
 test "Undo start over outlasts a new plan, a visit and a reload, and brings back the old plan" {
@@ -203,7 +202,7 @@ test "Undo start over outlasts a new plan, a visit and a reload, and brings back
   tab.reload()
   tab.click("Sexton's Close")
   tab.click("Undo start over")
-  expect figures(tab) == ["0", "13", "40"] and report(tab)[0] == "2 flushes left"
+  expect figures(tab) == ["0", "13", "40"] and verdict(tab) == "2 flushes left"
   expect tab.is_checked("Bulldog, 44 inches") and tab.value("Water") == "75"
 }
 
@@ -218,7 +217,7 @@ test "opening the gate ends the offer to undo Start over, and Undo doesn't renew
   tab.reload()
   tab.click("Mudlark Lane")
   expect figures(tab) == ["0", "0", "0"] and tab.count(css(".strip button")) == 0
-  expect tab.count(css("nav button:first-child .lit")) == 3
+  expect stars_in_nav(tab)[0] == 3
 }
 
 test "tabs share the offer to undo Start over, and each district has its own" {
@@ -238,7 +237,7 @@ test "tabs share the offer to undo Start over, and each district has its own" {
   first.click("Mudlark Lane")
   for tab in [first, second] {
     expect figures(tab) == ["0", "0", "30"]
-    expect report(tab)[0] == "Out of flushes, and 300 units short"
+    expect verdict(tab) == "Out of flushes, and 300 units short"
     tab.click("Pudding Row")
     expect figures(tab) == ["0", "0", "0"]
   }
@@ -289,6 +288,6 @@ test "a ball that bursts into a room is watched until the water has drained" {
 
   expect last_word == "Draining" and figures(tab) == ["1", "89", "40"]
   expect tab.texts(css(".spill")) == ["89 units in the public baths"]
-  expect report(tab)[1]
+  expect account(tab)
     == "The Terrier burst into the public baths, with 13 barrels still behind it. It trapped 1 and spilled 89."
 }

@@ -1,5 +1,7 @@
-import test_tabs { BrowserTab, css, wait }
-import ./helpers { best_job, figures, flush, listed_tries, open_game, stars_in_nav }
+import test_tabs { css, wait }
+import ./helpers {
+  best_job, district_shown, figures, flush, listed_tries, open_game, stars_in_nav, stars_in_report,
+}
 
 with test_tabs
 
@@ -16,7 +18,7 @@ test "a district keeps its best stars through worse tries and a reload" {
   tab.reload()
   expect stars_in_nav(tab) == [3, 0, 0, 0, 0, 0]
   tab.visit("/")
-  expect tab.texts(css("h2")) == ["Pudding Row"]
+  expect district_shown(tab) == "Pudding Row"
 }
 
 test "a win that's watched to the end is saved too" {
@@ -31,7 +33,7 @@ test "damaged progress counts as none" {
   tab = open_game()
   tab.store(:local, "sewer-ball-progress", `{"best":{"Mudlark Lane":7}}`)
   tab.visit("/")
-  expect stars_in_nav(tab) == [0, 0, 0, 0, 0, 0] and tab.texts(css("h2")) == ["Mudlark Lane"]
+  expect stars_in_nav(tab) == [0, 0, 0, 0, 0, 0] and district_shown(tab) == "Mudlark Lane"
 }
 
 test "a win in one district leaves another's stars alone, even from a second tab" {
@@ -45,7 +47,7 @@ test "a win in one district leaves another's stars alone, even from a second tab
   first.reload()
   expect stars_in_nav(first) == [2, 3, 0, 0, 0, 0] and stars_in_nav(second) == [2, 3, 0, 0, 0, 0]
   first.visit("/")
-  expect first.texts(css("h2")) == ["Tanners' Loop"]
+  expect district_shown(first) == "Tanners' Loop"
 }
 
 test "stars that couldn't be saved are saved when they're won again" {
@@ -85,7 +87,7 @@ test "a flush that's cut short by a reload is played to its end, and its win is 
   tab.click("Open the gate")
   wait(1s)
   tab.reload()
-  expect tab.texts(css(".tally strong")) == ["334", "12", "65"]
+  expect figures(tab) == ["334", "12", "65"]
   tab.click("Start over")
   tab.reload()
   expect stars_in_nav(tab) == [3, 0, 0, 0, 0, 0]
@@ -151,8 +153,8 @@ test "a win that spilled too much has the same figures and its one star after a 
   tab.click("Sexton's Close")
   for _ in 0..2 { flush(tab, 60) }
   before = tab.screen()
-  expect tab.texts(css(".tally strong")) == ["362", "330", "120"]
-  expect tab.count(css(".report .lit")) == 1
+  expect figures(tab) == ["362", "330", "120"]
+  expect stars_in_report(tab) == 1
   tab.reload()
   tab.click("Sexton's Close")
   expect tab.screen() == before and stars_in_nav(tab) == [0, 0, 0, 0, 1, 0]
@@ -172,10 +174,10 @@ test "stars, flushes and plans that an earlier page saved still open, and outlas
   tab.store(:local, "sewer-ball-progress", earlier_progress)
   tab.store(:local, "sewer-ball-work", earlier_work)
   tab.reload()
-  for (name, figures) in [("Bath Street", "600 34 125"), ("The Grand Collector", "0 29 30")] {
+  for (name, expected) in [("Bath Street", "600 34 125"), ("The Grand Collector", "0 29 30")] {
     tab.click(name)
     before = tab.screen()
-    expect tab.texts(css(".tally strong")).join(" ") == figures
+    expect figures(tab).join(" ") == expected
     expect not tab.is_visible("Undo start over")
     for button in ["Start over", "Undo start over"] {
       tab.click(button)

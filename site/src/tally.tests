@@ -1,17 +1,16 @@
 // The Grand Collector's contract, whose quota was eased from 600 units to 550.
 import test_tabs { BrowserTab, css }
-import ./helpers { best_job, color_at, figures, is_silt, listed_tries, open_game, play }
+import ./helpers {
+  best_job, color_at, figures, is_silt, listed_tries, open_game, play, stars_in_report, terms,
+  verdict,
+}
 
 with test_tabs
-
-fn terms(tab: BrowserTab) -> List<Text> { tab.texts(css(".tally li > span:nth-child(2)")) }
-fn verdict(tab: BrowserTab) -> Text { tab.texts(css(".account strong"))[0] }
-fn stars(tab: BrowserTab) -> Int { tab.count(css(".report .lit")) }
 
 fn played(district: Str, plans: Str) -> BrowserTab {
   tab = open_game()
   tab.click(district)
-  for plan in plans.split_text(", ") { play(tab, plan) }
+  play(tab, plans)
   tab
 }
 
@@ -33,7 +32,7 @@ test "561 units win with a flush left, also after a reload" {
   tab = played("The Grand Collector", plans)
   for _ in 0..2 {
     expect figures(tab) == ["561", "60", "135"] and terms(tab)[0] == "Trap at least 550 units"
-    expect stars(tab) == 3 and verdict(tab) == "A splendid job!"
+    expect stars_in_report(tab) == 3 and verdict(tab) == "A splendid job!"
     expect tab.is_disabled("Open the gate")
     expect best_job(tab) == ["3", plans, "Trapped 561, spilled 60, used 135 barrels"]
     reload(tab)
@@ -50,11 +49,13 @@ fn is_full_to_the_line(tab: BrowserTab) -> Bool {
 test "550 units fill the trap to its line and win, and 549 are one short" {
   plans = "Bulldog A 55, Bulldog C 30, Duchess A 100, Bulldog C 40"
   tab = played("The Grand Collector", plans)
-  expect figures(tab) == ["550", "75", "225"] and stars(tab) == 1 and is_full_to_the_line(tab)
+  expect figures(tab) == ["550", "75", "225"]
+    and stars_in_report(tab) == 1
+    and is_full_to_the_line(tab)
   tab.click("Undo")
   play(tab, "Bulldog C 100")
   for _ in 0..2 {
-    expect figures(tab) == ["549", "75", "285"] and stars(tab) == 0
+    expect figures(tab) == ["549", "75", "285"] and stars_in_report(tab) == 0
     expect verdict(tab) == "Out of flushes, and 1 unit short"
     expect best_job(tab) == ["1", plans, "Trapped 550, spilled 75, used 225 barrels"]
     reload(tab)
@@ -66,7 +67,7 @@ const greedy_job = "Bulldog A 65, Bulldog C 30, Duchess A 100, Bulldog C 30"
 test "trapping the most that each flush can wins two stars" {
   tab = played("The Grand Collector", greedy_job)
   for _ in 0..2 {
-    expect figures(tab) == ["589", "61", "225"] and stars(tab) == 2
+    expect figures(tab) == ["589", "61", "225"] and stars_in_report(tab) == 2
     expect verdict(tab) == "The quota is met, but too much water was used"
     reload(tab)
   }
@@ -75,7 +76,7 @@ test "trapping the most that each flush can wins two stars" {
 test "Tanners' Loop still asks for 600 units" {
   tab = played("Tanners' Loop", "Terrier A 55, Duchess A 65")
   expect terms(tab)[0] == "Trap at least 600 units"
-  expect figures(tab) == ["629", "10", "120"] and stars(tab) == 3
+  expect figures(tab) == ["629", "10", "120"] and stars_in_report(tab) == 3
 }
 
 // Plans as the page has always saved them.
@@ -113,7 +114,7 @@ fn standing(tab: BrowserTab) -> Text {
   quota = terms(tab)[0].replace("Trap at least ", "")
   expect tab.is_visible("This job began when the quota was 600. Start over, and it's 550.")
     == (quota == "600 units")
-  "{quota}: {figures(tab).join(" ")}, {stars(tab)} stars. {verdict(tab)}"
+  "{quota}: {figures(tab).join(" ")}, {stars_in_report(tab)} stars. {verdict(tab)}"
 }
 
 const old_win = "Duchess A 35, Bulldog C 25, Bulldog A 75, Bulldog C 30"
@@ -140,7 +141,8 @@ test "a job that was saved under 600 keeps its result, also through Undo start o
   (plans, expected) = earlier_jobs[each(0..earlier_jobs.size)]
   tab = earlier_job(plans)
   expect standing(tab) == expected
-  expect tab.count(css("nav .lit")) == stars(tab) and best_job(tab).is_empty() == (stars(tab) == 0)
+  expect tab.count(css("nav .lit")) == stars_in_report(tab)
+    and best_job(tab).is_empty() == (stars_in_report(tab) == 0)
   tab.click("Start over")
   expect standing(tab) == "550 units: 0 0 0, 0 stars. 4 flushes left"
   reload(tab)
@@ -196,7 +198,7 @@ test "a tab follows another that plays the same flushes to the new quota" {
   // A tab that was asleep hears only the last of those saves.
   saved = first.stored(:local, "sewer-ball-work") else panic("nothing was saved")
   first.store(:local, "sewer-ball-work", saved.replace("550", "600"))
-  expect stars(first) == 0
+  expect stars_in_report(first) == 0
   first.store(:local, "sewer-ball-work", saved)
   expect standing(first) == won
 }
