@@ -5,6 +5,7 @@ import ./helpers {
   best_job, figures, flush, listed_tries, open_game, planned, plans_in, play, stars_in_nav,
   stars_in_report,
 }
+import ./saved_text { notebooks_key, plans_text, progress_key, work_key }
 
 with test_tabs
 
@@ -60,8 +61,8 @@ test "a tab that slept through another's save doesn't save over it" {
   tab.set_storage_full(true)
   flush(tab, 20)
   tab.set_storage_full(false)
-  theirs = `{"flushes":{"Mudlark Lane":[{"ball":"duchess","entrance":0,"barrels":30}]}}`
-  tab.store(:local, "sewer-ball-work", theirs, is_heard: false)
+  theirs = `{"flushes":{"Mudlark Lane":` + plans_text("Duchess A 30") + "}}"
+  tab.store(:local, work_key, theirs, is_heard: false)
   tab.type("Water", "45")
   tab.reload()
   expect plans_in(tab, :logbook) == ["Duchess A 30"] and planned(tab) == "Duchess A 45"
@@ -81,8 +82,6 @@ test "of a best job that couldn't be saved and another tab's, the better one is 
     and best_job(second)[1] == "Duchess A 65"
 }
 
-const progress = "sewer-ball-progress"
-
 test "stars that were won with storage full outlast Start over, and the loss of the saved stars" {
   set_time_limit(120s)
   tab = open_game()
@@ -97,8 +96,8 @@ test "stars that were won with storage full outlast Start over, and the loss of 
     tab.click("Mudlark Lane")
     expect stars_in_nav(tab) == [3, 0, 0, 0, 0, 0] and plans_in(tab, :logbook) == ["Duchess A 20"]
     expect best_job(tab)[1] == "Duchess A 65"
-    expect stars_kept_in(tab, progress, "visit {visit}") == [3, 0, 0, 0, 0, 0]
-    tab.store(:local, progress, none, is_heard: false)
+    expect stars_kept_in(tab, progress_key, "visit {visit}") == [3, 0, 0, 0, 0, 0]
+    tab.store(:local, progress_key, none, is_heard: false)
   }
 }
 
@@ -132,8 +131,8 @@ test "any move with room saves just the stars that were won, whatever another ta
   if not plans.is_empty() { second.click("Start over") }
   first.click(each("Terrier, 32 inches", "Open the gate", "Bath Street"))
   expect stars_in_nav(first) == won and stars_in_nav(second) == won
-  expect stars_kept_in(first, progress, "stars alone") == won
-  expect stars_kept_in(first, "sewer-ball-notebooks", "best jobs alone") == won
+  expect stars_kept_in(first, progress_key, "stars alone") == won
+  expect stars_kept_in(first, notebooks_key, "best jobs alone") == won
 }
 
 const places: List<Text> = ["Mudlark Lane", "Pudding Row"]

@@ -4,6 +4,7 @@ import ./helpers {
   account, best_job, district_shown, figures, flush, make_plan, open_game, planned, plans_in, play,
   stars_in_nav,
 }
+import ./saved_text { bookmark_key }
 
 with test_tabs
 
@@ -277,7 +278,7 @@ test "a tab that can't read where it was opens as a fresh visit does, and loses 
   tab = open_game()
   flush(tab, 65)
   tab.click("Bath Street")
-  tab.store(:session, "sewer-ball-place", "not a place")
+  tab.store(:session, bookmark_key, "not a place")
   tab.reload()
   expect district_shown(tab) == "Pudding Row" and planned(tab) == "Duchess A 50"
   expect tab.count(role(:alert)) == 0 and stars_in_nav(tab) == [3, 0, 0, 0, 0, 0]

@@ -4,6 +4,7 @@ import ./helpers {
   best_job, color_at, figures, is_silt, listed_tries, open_game, play, stars_in_report, terms,
   verdict,
 }
+import ./saved_text { grand_collector_gates, notebooks_key, plans_text, work_key }
 
 with test_tabs
 
@@ -79,23 +80,6 @@ test "Tanners' Loop still asks for 600 units" {
   expect figures(tab) == ["629", "10", "120"] and stars_in_report(tab) == 3
 }
 
-// Plans as the page has always saved them.
-fn as_json(plans: Str) -> Text {
-  saved = plans.split_text(", ").list().map(plan => {
-    [ball, gate, barrels] =
-      plan.lower_ascii().words().list().map(it => Text(it)) else panic("that isn't a plan")
-    entrance = match gate {
-      "a" => 0
-      "b" => 2
-      else => 3
-    }
-
-    "\{\"ball\":\"{ball}\",\"entrance\":{entrance},\"barrels\":{barrels}}"
-  })
-
-  `[` + saved.join(",") + `]`
-}
-
 // Opens what a page whose quota was 600 saved.
 fn open_earlier(key: Str, text: Str) -> BrowserTab {
   tab = open_game()
@@ -105,8 +89,8 @@ fn open_earlier(key: Str, text: Str) -> BrowserTab {
 }
 
 fn earlier_job(plans: Str) -> BrowserTab {
-  flushes = `{"The Grand Collector":` + as_json(plans) + "}"
-  open_earlier("sewer-ball-work", `{"flushes":` + flushes + `,"drafts":{},"cleared":{}}`)
+  flushes = `{"The Grand Collector":` + plans_text(plans, gates: grand_collector_gates) + "}"
+  open_earlier(work_key, `{"flushes":` + flushes + `,"drafts":{},"cleared":{}}`)
 }
 
 // The quota, the figures, the stars and the verdict. A quota of 600 comes with its reason.
@@ -118,6 +102,7 @@ fn standing(tab: BrowserTab) -> Text {
 }
 
 const old_win = "Duchess A 35, Bulldog C 25, Bulldog A 75, Bulldog C 30"
+const old_win_text = plans_text(old_win, gates: grand_collector_gates)
 const old_win_standing = "600 units: 606 60 165, 3 stars. A splendid job!"
 
 const earlier_jobs: List<(Text, Text)> = [
@@ -170,8 +155,8 @@ test "a job that kept 600 is played on and drawn by it, until Undo takes it unde
 }
 
 test "a best job that was won under 600 is listed and brought back whole" {
-  book = `{"The Grand Collector":{"tries":[],"best":` + as_json(old_win) + "}}"
-  tab = open_earlier("sewer-ball-notebooks", `{"notebooks":` + book + "}")
+  book = `{"The Grand Collector":{"tries":[],"best":` + old_win_text + "}}"
+  tab = open_earlier(notebooks_key, `{"notebooks":` + book + "}")
   expect best_job(tab) == ["3", old_win, "Trapped 606, spilled 60, used 165 barrels"]
   tab.click("Bring back best job")
   expect standing(tab) == old_win_standing
@@ -180,8 +165,8 @@ test "a best job that was won under 600 is listed and brought back whole" {
 }
 
 test "a job that was cleared under 600 comes back whole" {
-  cleared = `{"The Grand Collector":{"flushes":` + as_json(old_win) + `,"draft":null}}`
-  tab = open_earlier("sewer-ball-work", `{"flushes":{},"drafts":{},"cleared":` + cleared + "}")
+  cleared = `{"The Grand Collector":{"flushes":` + old_win_text + `,"draft":null}}`
+  tab = open_earlier(work_key, `{"flushes":{},"drafts":{},"cleared":` + cleared + "}")
   tab.click("Undo start over")
   expect standing(tab) == old_win_standing
 }
@@ -196,9 +181,9 @@ test "a tab follows another that plays the same flushes to the new quota" {
   expect standing(first) == won and standing(second) == won
 
   // A tab that was asleep hears only the last of those saves.
-  saved = first.stored(:local, "sewer-ball-work") else panic("nothing was saved")
-  first.store(:local, "sewer-ball-work", saved.replace("550", "600"))
+  saved = first.stored(:local, work_key) else panic("nothing was saved")
+  first.store(:local, work_key, saved.replace("550", "600"))
   expect stars_in_report(first) == 0
-  first.store(:local, "sewer-ball-work", saved)
+  first.store(:local, work_key, saved)
   expect standing(first) == won
 }

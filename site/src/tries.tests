@@ -1,6 +1,7 @@
 import test_tabs { BrowserTab, becomes_true, css, wait }
 import ./rules/ball { Ball }
 import ./helpers { flush, listed_tries, open_game, planned, play }
+import ./saved_text { grand_collector_gates, notebooks_key, plan_text, plans_text }
 
 with test_tabs
 
@@ -48,7 +49,7 @@ test "a flush is noted when it's watched to its end, or finished by a reload" {
   tab.type("Water", "10")
   tab.click("Open the gate")
   wait(500ms)
-  expect tab.stored(:local, "sewer-ball-notebooks") is none
+  expect tab.stored(:local, notebooks_key) is none
   if each(false, true) { tab.reload() }
   expect becomes_true(15s, () => tab.is_visible("Undo"))
   tab.click("Undo")
@@ -112,18 +113,16 @@ test "the heading counts the tries, and says how many are below for as long as a
 fn try_everything(tab: BrowserTab) {
   var saved = List<Text>()
   for ball in Ball.all {
-    for entrance in [0, 2, 3] {
+    for gate in ["A", "B", "C"] {
       for barrels in 10..=100 by 5 {
-        plan = "\{\"ball\":\"{ball.name}\",\"entrance\":{entrance},\"barrels\":{barrels}}"
-        saved.push(
-          `{"position":[{"ball":"duchess","entrance":0,"barrels":35}],"plan":` + plan + "}"
-        )
+        plan = plan_text("{ball.title} {gate} {barrels}", gates: grand_collector_gates)
+        saved.push(`{"position":` + plans_text("Duchess A 35") + `,"plan":` + plan + "}")
       }
     }
   }
 
   text = `{"notebooks":{"The Grand Collector":{"tries":[` + saved.join(",") + "]}}}"
-  tab.store(:local, "sewer-ball-notebooks", text)
+  tab.store(:local, notebooks_key, text)
 }
 
 // A line is 20 pixels high, and a row has 11 more round its text.

@@ -2,6 +2,10 @@ import test_tabs { css, wait }
 import ./helpers {
   best_job, district_shown, figures, flush, listed_tries, open_game, stars_in_nav, stars_in_report,
 }
+import ./saved_text {
+  bath_street_gates, grand_collector_gates, notebooks_key, plan_text, plans_text, progress_key,
+  work_key,
+}
 
 with test_tabs
 
@@ -31,7 +35,7 @@ test "a win that's watched to the end is saved too" {
 
 test "damaged progress counts as none" {
   tab = open_game()
-  tab.store(:local, "sewer-ball-progress", `{"best":{"Mudlark Lane":7}}`)
+  tab.store(:local, progress_key, `{"best":{"Mudlark Lane":7}}`)
   tab.visit("/")
   expect stars_in_nav(tab) == [0, 0, 0, 0, 0, 0] and district_shown(tab) == "Mudlark Lane"
 }
@@ -96,20 +100,20 @@ test "a flush that's cut short by a reload is played to its end, and its win is 
 test "damaged flushes cost no stars, and one at a gate that isn't there is left out" {
   tab = open_game()
   flush(tab, 65)
-  tab.store(:local, "sewer-ball-work", `{"flushes":{"Pudding Row":[{"ball":"poodle"}]}}`)
+  tab.store(:local, work_key, `{"flushes":{"Pudding Row":[{"ball":"poodle"}]}}`)
   tab.visit("/")
   expect stars_in_nav(tab) == [3, 0, 0, 0, 0, 0] and tab.is_visible("3 flushes left")
 
-  plans = [99, 0].map(gate => `{"ball":"terrier","barrels":15,"entrance":` + "{gate}}")
-  tab.store(:local, "sewer-ball-work", `{"flushes":{"Pudding Row":[` + plans.join(",") + "]}}")
+  plans = plans_text("Terrier B 15, Terrier A 15", gates: [0, 99])
+  tab.store(:local, work_key, `{"flushes":{"Pudding Row":` + plans + "}}")
   tab.reload()
   expect tab.is_visible("2 flushes left") and tab.is_checked("Terrier, 32 inches")
 }
 
 test "a saved plan for a gate that isn't there is ignored" {
   tab = open_game()
-  plan = `{"ball":"terrier","entrance":1,"barrels":15}`
-  tab.store(:local, "sewer-ball-work", `{"drafts":{"Mudlark Lane":` + plan + "}}")
+  plan = plan_text("Terrier B 15", gates: [0, 1])
+  tab.store(:local, work_key, `{"drafts":{"Mudlark Lane":` + plan + "}}")
   tab.reload()
   expect tab.is_checked("Gate A") and tab.is_checked("Duchess, 56 inches")
 }
@@ -163,16 +167,18 @@ test "a win that spilled too much has the same figures and its one star after a 
 // What the page saved before Start over could be undone.
 const earlier_progress = `{"best":{"Mudlark Lane":2,"Bath Street":3}}`
 
-const earlier_work = `{"flushes":{"Mudlark Lane":[],"Bath Street":[`
-  + `{"ball":"terrier","entrance":0,"barrels":55},{"ball":"bulldog","entrance":1,"barrels":45},`
-  + `{"ball":"duchess","entrance":4,"barrels":25}],`
-  + `"The Grand Collector":[{"ball":"bulldog","entrance":0,"barrels":30}]},`
-  + `"drafts":{"The Grand Collector":{"ball":"terrier","entrance":2,"barrels":85}}}`
+const earlier_work = `{"flushes":{"Mudlark Lane":[],"Bath Street":`
+  + plans_text("Terrier A 55, Bulldog B 45, Duchess C 25", gates: bath_street_gates)
+  + `,"The Grand Collector":`
+  + plans_text("Bulldog A 30")
+  + `},"drafts":{"The Grand Collector":`
+  + plan_text("Terrier B 85", gates: grand_collector_gates)
+  + "}}"
 
 test "stars, flushes and plans that an earlier page saved still open, and outlast Start over" {
   tab = open_game()
-  tab.store(:local, "sewer-ball-progress", earlier_progress)
-  tab.store(:local, "sewer-ball-work", earlier_work)
+  tab.store(:local, progress_key, earlier_progress)
+  tab.store(:local, work_key, earlier_work)
   tab.reload()
   for (name, expected) in [("Bath Street", "600 34 125"), ("The Grand Collector", "0 29 30")] {
     tab.click(name)
@@ -191,16 +197,14 @@ test "stars, flushes and plans that an earlier page saved still open, and outlas
   expect tab.value("Water") == "85"
 }
 
-const notebooks = "sewer-ball-notebooks"
-
 test "the flushes that the page saved before it had a notebook count as tries and a best job" {
   tab = open_game()
-  plan = `{"ball":"duchess","entrance":0,"barrels":60}`
-  tab.store(:local, "sewer-ball-progress", `{"best":{"Sexton's Close":3}}`, is_heard: false)
+  plans = plans_text("Duchess A 60, Duchess A 60")
+  tab.store(:local, progress_key, `{"best":{"Sexton's Close":3}}`, is_heard: false)
   tab.store(
     :local,
-    "sewer-ball-work",
-    `{"flushes":{"Sexton's Close":[` + "{plan},{plan}" + `]},"drafts":{},"cleared":{}}`,
+    work_key,
+    `{"flushes":{"Sexton's Close":` + plans + `},"drafts":{},"cleared":{}}`,
     is_heard: false,
   )
   tab.reload()
@@ -216,18 +220,23 @@ test "the flushes that the page saved before it had a notebook count as tries an
   expect listed_tries(tab) == ["Duchess A It ran out of water after 66 feet. 60 1 330"]
 }
 
+const at_no_gate = plan_text("Terrier A 10", gates: [9])
+
 const damaged_notebooks: List<Text> = [
   `{"notebooks":{"Mudlark La`,
   `{"notebooks":{"Mudlark Lane":{"tries":[{"position":[],"plan":{"ball":"poodle"}}]}}}`,
-  `{"notebooks":{"Mudlark Lane":{"best":[{"ball":"terrier","entrance":9,"barrels":10}],`
-    + `"tries":[{"position":[],"plan":{"ball":"terrier","entrance":9,"barrels":10}}]}}}`,
+  `{"notebooks":{"Mudlark Lane":{"best":[`
+    + at_no_gate
+    + `],"tries":[{"position":[],"plan":`
+    + at_no_gate
+    + "}]}}}",
 ]
 
 test "a damaged notebook costs no stars or flushes, and begins again from the logbook" {
   set_time_limit(120s)
   tab = open_game()
   flush(tab, 65)
-  tab.store(:local, notebooks, damaged_notebooks[each(0..3)])
+  tab.store(:local, notebooks_key, damaged_notebooks[each(0..3)])
   if each(false, true) { tab.reload() }
   tab.click("Mudlark Lane")
   expect stars_in_nav(tab) == [3, 0, 0, 0, 0, 0] and figures(tab) == ["334", "12", "65"]
@@ -239,8 +248,8 @@ test "a damaged notebook costs no stars or flushes, and begins again from the lo
 test "damaged flushes cost no tries or best job" {
   tab = open_game()
   flush(tab, 65)
-  no_gate = `{"flushes":{"Mudlark Lane":[{"ball":"terrier","entrance":9,"barrels":10}]}}`
-  tab.store(:local, "sewer-ball-work", each("[", no_gate))
+  no_gate = `{"flushes":{"Mudlark Lane":[` + at_no_gate + "]}}"
+  tab.store(:local, work_key, each("[", no_gate))
   tab.reload()
   tab.click("Mudlark Lane")
   expect listed_tries(tab).size == 1
