@@ -61,6 +61,5 @@ test "a job that's brought back shows in another tab, and outlasts a reload" {
   second.click("Bring back best job")
   expect figures(first) == ["334", "12", "65"]
   first.reload()
-  first.click("Mudlark Lane")
   expect first.screen() == second.screen()
 }

@@ -24,7 +24,6 @@ test "a tab that couldn't save saves again once there's room, and another tab's 
   play(first, "Duchess A 25, Bulldog B 40")
   expect not first.is_visible(notice)
   first.reload()
-  first.click("Pudding Row")
   expect plans_in(first, :logbook) == ["Duchess A 25", "Bulldog B 40"]
     and figures(first) == ["290", "2", "65"]
   expect stars_in_report(first) == 3
@@ -77,7 +76,6 @@ test "of a best job that couldn't be saved and another tab's, the better one is 
   first.set_storage_full(false)
   flush(second, theirs)
   second.reload()
-  second.click("Mudlark Lane")
   expect plans_in(second, :logbook) == ["Duchess A {theirs}"]
     and best_job(second)[1] == "Duchess A 65"
 }
@@ -93,7 +91,6 @@ test "stars that were won with storage full outlast Start over, and the loss of 
   flush(tab, 20)
   for visit in 0..2 {
     tab.reload()
-    tab.click("Mudlark Lane")
     expect stars_in_nav(tab) == [3, 0, 0, 0, 0, 0] and plans_in(tab, :logbook) == ["Duchess A 20"]
     expect best_job(tab)[1] == "Duchess A 65"
     expect stars_kept_in(tab, progress_key, "visit {visit}") == [3, 0, 0, 0, 0, 0]

@@ -179,7 +179,8 @@ fn follow_model(moves: [Move]) {
       :reload => tabs[side].reload()
     }
 
-    tabs[side].click(names[place])
+    if move != :reload { tabs[side].click(names[place]) }
+    expect district_shown(tabs[side]) == names[place]
     expect plans_in(tabs[side], :logbook) == as_plans(model[place])
     expect tabs[side].is_visible("Undo start over") == not taken[place].is_empty()
     expect plans_in(tabs[side], :tries)
@@ -187,6 +188,7 @@ fn follow_model(moves: [Move]) {
   }
 
   tabs[side].reload()
+  expect district_shown(tabs[side]) == names[place]
   for at, name in names {
     tabs[side].click(name)
     expect plans_in(tabs[side], :logbook) == as_plans(model[at])

@@ -160,7 +160,6 @@ test "a win that spilled too much has the same figures and its one star after a 
   expect figures(tab) == ["362", "330", "120"]
   expect stars_in_report(tab) == 1
   tab.reload()
-  tab.click("Sexton's Close")
   expect tab.screen() == before and stars_in_nav(tab) == [0, 0, 0, 0, 1, 0]
 }
 
@@ -238,7 +237,6 @@ test "a damaged notebook costs no stars or flushes, and begins again from the lo
   flush(tab, 65)
   tab.store(:local, notebooks_key, damaged_notebooks[each(0..3)])
   if each(false, true) { tab.reload() }
-  tab.click("Mudlark Lane")
   expect stars_in_nav(tab) == [3, 0, 0, 0, 0, 0] and figures(tab) == ["334", "12", "65"]
   tab.click("Undo")
   expect listed_tries(tab) == ["Duchess A It reached the trap. 65 334 12"]
@@ -251,7 +249,6 @@ test "damaged flushes cost no tries or best job" {
   no_gate = `{"flushes":{"Mudlark Lane":[` + at_no_gate + "]}}"
   tab.store(:local, work_key, each("[", no_gate))
   tab.reload()
-  tab.click("Mudlark Lane")
   expect listed_tries(tab).size == 1
   tab.click("Bring back best job")
   expect figures(tab) == ["334", "12", "65"]
@@ -273,7 +270,6 @@ test "the notebook works while nothing can be saved, and the next save catches u
   tab.set_storage_full(false)
   tab.type("Water", "20")
   tab.reload()
-  tab.click("Mudlark Lane")
   expect listed_tries(tab) == listed and best_job(tab) == best
 }
 

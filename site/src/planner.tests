@@ -101,7 +101,6 @@ test "however a plan was changed, the page is as it was left after a visit elsew
   tab.click("Pudding Row")
   expect tab.screen() == left
   tab.reload()
-  tab.click("Pudding Row")
   expect tab.screen() == left
 }
 

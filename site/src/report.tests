@@ -215,7 +215,6 @@ test "opening the gate ends the offer to undo Start over, and Undo doesn't renew
   tab.click("Undo")
   expect figures(tab) == ["0", "0", "0"] and tab.count(css(".strip button")) == 0
   tab.reload()
-  tab.click("Mudlark Lane")
   expect figures(tab) == ["0", "0", "0"] and tab.count(css(".strip button")) == 0
   expect stars_in_nav(tab)[0] == 3
 }

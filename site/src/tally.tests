@@ -15,11 +15,6 @@ fn played(district: Str, plans: Str) -> BrowserTab {
   tab
 }
 
-fn reload(tab: BrowserTab) {
-  tab.reload()
-  tab.click("The Grand Collector")
-}
-
 test "The Grand Collector asks for 550 units, and its other terms are as they were" {
   tab = open_game()
   tab.click("The Grand Collector")
@@ -36,7 +31,7 @@ test "561 units win with a flush left, also after a reload" {
     expect stars_in_report(tab) == 3 and verdict(tab) == "A splendid job!"
     expect tab.is_disabled("Open the gate")
     expect best_job(tab) == ["3", plans, "Trapped 561, spilled 60, used 135 barrels"]
-    reload(tab)
+    tab.reload()
   }
 }
 
@@ -59,7 +54,7 @@ test "550 units fill the trap to its line and win, and 549 are one short" {
     expect figures(tab) == ["549", "75", "285"] and stars_in_report(tab) == 0
     expect verdict(tab) == "Out of flushes, and 1 unit short"
     expect best_job(tab) == ["1", plans, "Trapped 550, spilled 75, used 225 barrels"]
-    reload(tab)
+    tab.reload()
   }
 }
 
@@ -70,7 +65,7 @@ test "trapping the most that each flush can wins two stars" {
   for _ in 0..2 {
     expect figures(tab) == ["589", "61", "225"] and stars_in_report(tab) == 2
     expect verdict(tab) == "The quota is met, but too much water was used"
-    reload(tab)
+    tab.reload()
   }
 }
 
@@ -83,8 +78,9 @@ test "Tanners' Loop still asks for 600 units" {
 // Opens what a page whose quota was 600 saved.
 fn open_earlier(key: Str, text: Str) -> BrowserTab {
   tab = open_game()
+  tab.click("The Grand Collector")
   tab.store(:local, key, text, is_heard: false)
-  reload(tab)
+  tab.reload()
   tab
 }
 
@@ -130,17 +126,17 @@ test "a job that was saved under 600 keeps its result, also through Undo start o
     and best_job(tab).is_empty() == (stars_in_report(tab) == 0)
   tab.click("Start over")
   expect standing(tab) == "550 units: 0 0 0, 0 stars. 4 flushes left"
-  reload(tab)
+  tab.reload()
   tab.click("Undo start over")
   expect standing(tab) == expected
-  reload(tab)
+  tab.reload()
   expect standing(tab) == expected
 }
 
 test "a job that kept 600 is played on and drawn by it, until Undo takes it under 550" {
   tab = earlier_job(old_win)
   tab.click("Undo")
-  reload(tab)
+  tab.reload()
   expect standing(tab) == "600 units: 561 60 135, 0 stars. 1 flush left"
   expect not is_full_to_the_line(tab) and tab.count(css(".tally .lit")) == 0
   expect listed_tries(tab).size == 1
@@ -149,7 +145,7 @@ test "a job that kept 600 is played on and drawn by it, until Undo takes it unde
   for _ in 0..2 { tab.click("Undo") }
   expect terms(tab)[0] == "Trap at least 550 units"
   play(tab, "Bulldog A 75")
-  reload(tab)
+  tab.reload()
   expect standing(tab) == "550 units: 561 60 135, 3 stars. A splendid job!"
   expect best_job(tab)[2] == "Trapped 561, spilled 60, used 135 barrels"
 }
@@ -160,7 +156,7 @@ test "a best job that was won under 600 is listed and brought back whole" {
   expect best_job(tab) == ["3", old_win, "Trapped 606, spilled 60, used 165 barrels"]
   tab.click("Bring back best job")
   expect standing(tab) == old_win_standing
-  reload(tab)
+  tab.reload()
   expect standing(tab) == old_win_standing
 }
 

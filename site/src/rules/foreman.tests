@@ -27,7 +27,7 @@ fn obey(take job: Job) -> Job {
   job
 }
 
-test "the foreman's own jobs are the ticket's" {
+test "the foreman's own job in each district has these plans" {
   expect districts.map(district => district.foremans_job) == [
     [duchess(0, 65)],
     [duchess(0, 25), bulldog(1, 40)],
@@ -60,8 +60,8 @@ test "he takes back as few flushes as he can, from a job that's lost, won or und
   expect advice_after(5, [duchess(0, 35), bulldog(3, 25), terrier(2, 50)]) == :take_back(1)
 }
 
-// The ticket's three rules, the slow way. It replays each job from its plans, and meets the flushes
-// in the order that breaks a tie.
+// The foreman's three answers as README.md gives them, the slow way. It replays each job from its
+// plans, and meets the flushes in the order that breaks a tie.
 fn model_flush(district: District, plans: [Plan]) -> Plan? {
   for barrels in 10..=100 by 5 {
     var best: Plan? = none, least = Int.max_value()
