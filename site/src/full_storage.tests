@@ -1,15 +1,68 @@
 // Play while storage is full, and what's saved once there's room again.
 import random
-import test_tabs { BrowserTab, css, open_blank_tab }
+import test_tabs { BrowserTab, css, open_blank_tab, role, wait }
 import ./helpers {
-  best_job, figures, flush, listed_tries, open_game, planned, plans_in, play, stars_in_nav,
-  stars_in_report,
+  best_job, district_shown, figures, flush, listed_tries, open_game, planned, plans_in, play,
+  stars_in_nav, stars_in_report,
 }
 import ./saved_text { notebooks_key, plans_text, progress_key, work_key }
 
 with test_tabs
 
 const notice = "Your changes couldn't be saved on this device."
+
+test "the game can be played while nothing can be saved, and the next save catches up" {
+  tab = open_game()
+  flush(tab, 10)
+  tab.set_storage_full(true)
+  flush(tab, 15)
+  tab.click("Terrier, 32 inches")
+  tab.hide()
+  wait(1s)
+  tab.show()
+  wait(1s)
+  expect tab.is_visible("1 flush left") and tab.is_checked("Terrier, 32 inches")
+  tab.set_storage_full(false)
+  tab.type("Water", "20")
+  before = tab.texts(css("main"))
+  tab.reload()
+  expect tab.texts(css("main")) == before and tab.is_checked("Terrier, 32 inches")
+}
+
+test "Start over can be undone while nothing can be saved, and the next save keeps the offer" {
+  tab = open_game()
+  flush(tab, 10)
+  tab.set_storage_full(true)
+  flush(tab, 15)
+  before = tab.texts(css("main"))
+  for button in ["Start over", "Undo start over"] { tab.click(button) }
+  expect tab.texts(css("main")) == before
+  tab.click("Start over")
+  tab.set_storage_full(false)
+  tab.type("Water", "20")
+  tab.reload()
+  tab.click("Undo start over")
+  expect tab.texts(css("main")) == before
+}
+
+test "the notebook works while nothing can be saved, and the next save catches up" {
+  tab = open_game()
+  tab.set_storage_full(true)
+  for barrels in [10, 65] {
+    flush(tab, barrels)
+    tab.click("Undo")
+  }
+
+  tab.click("Bring back best job")
+  expect figures(tab) == ["334", "12", "65"]
+  tab.click("Undo")
+  (listed, best) = (listed_tries(tab), best_job(tab))
+  expect listed.size == 2 and best[0] == "3"
+  tab.set_storage_full(false)
+  tab.type("Water", "20")
+  tab.reload()
+  expect listed_tries(tab) == listed and best_job(tab) == best
+}
 
 test "a tab that couldn't save saves again once there's room, and another tab's work stands" {
   set_time_limit(120s)
@@ -78,6 +131,54 @@ test "of a best job that couldn't be saved and another tab's, the better one is 
   second.reload()
   expect plans_in(second, :logbook) == ["Duchess A {theirs}"]
     and best_job(second)[1] == "Duchess A 65"
+}
+
+test "a tab that couldn't save keeps its tries, and doesn't erase another tab's" {
+  (first, second) = (open_game(), open_game())
+  first.set_storage_full(true)
+  flush(first, 10)
+  first.click("Undo")
+  first.set_storage_full(false)
+  flush(second, 15)
+  second.click("Undo")
+  flush(first, 20)
+  first.click("Undo")
+  expect listed_tries(first).size == 3
+  expect not first.is_visible(notice)
+  second.reload()
+  expect listed_tries(second) == listed_tries(first)
+  expect listed_tries(second)[1] == "Duchess A It ran out of water after 16 feet. 15 0 0"
+}
+
+test "stars that couldn't be saved are saved when they're won again" {
+  tab = open_game()
+  tab.set_storage_full(true)
+  flush(tab, 65)
+  expect tab.is_visible(notice)
+  tab.set_storage_full(false)
+  tab.click("Undo")
+  flush(tab, 65)
+  tab.click("Undo")
+  tab.reload()
+  expect stars_in_nav(tab) == [3, 0, 0, 0, 0, 0]
+}
+
+// In Mudlark Lane, these many barrels win no stars, two and three.
+const tries = [(10, 0), (75, 2), (65, 3)]
+
+test "a win saves the best stars so far, whichever earlier saves failed" {
+  set_time_limit(120s)
+  (first, second) = (tries[each(0..3)], tries[each(1..3)])
+  was_full = each(false, true)
+  tab = open_game()
+  for ((barrels, _), is_full) in [(first, was_full), (second, false)] {
+    tab.set_storage_full(is_full)
+    flush(tab, barrels)
+    tab.click("Start over")
+  }
+
+  tab.reload()
+  expect stars_in_nav(tab) == [max(first.1, second.1), 0, 0, 0, 0, 0]
 }
 
 test "stars that were won with storage full outlast Start over, and the loss of the saved stars" {
@@ -229,4 +330,15 @@ test "another tab's save ends an unsaved offer of Undo start over at once, and t
     expect stars_in_nav(tab) == [3, 0, 0, 0, 0, 0] and best_job(tab)[1] == "Duchess A 65"
     expect listed_tries(tab) == ["Duchess A It reached the trap. 65 334 12"]
   }
+}
+
+test "a district that was entered with storage full is kept at the next move with room" {
+  tab = open_game()
+  tab.set_storage_full(true)
+  tab.click("Bath Street")
+  expect tab.count(role(:alert)) == 0
+  tab.set_storage_full(false)
+  tab.type("Water", "35")
+  tab.reload()
+  expect district_shown(tab) == "Bath Street" and planned(tab) == "Duchess A 35"
 }

@@ -17,6 +17,14 @@ test "the forecast follows the ball and the entrance" {
   expect tab.is_visible("The Duchess is too big for gate B.")
 }
 
+test "a ball that's too big can't be sent in" {
+  tab = open_game()
+  tab.click("Bath Street")
+  expect tab.is_disabled("Open the gate")
+  tab.click("Gate C")
+  expect tab.is_enabled("Open the gate")
+}
+
 test "a press on a cistern chooses its gate, and another district starts at gate A" {
   tab = open_game()
   tab.click("Bath Street")
