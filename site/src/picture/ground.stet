@@ -4,7 +4,7 @@ import random { Rng }
 import ../rules/job { District }
 import ../rules/sewer { Sewer }
 import ./layout {
-  Course, Point, floor_at, height, pipe_reach, room_at, shaft_crossing, shaft_foot, street, width,
+  Course, Crossing, Point, floor_at, height, room_at, shaft_crossing, shaft_foot, street, width,
 }
 import ./pen { Pen, box, cover, disc, line, polygon, shape }
 
@@ -86,20 +86,20 @@ fn draw_shaft(pen: Pen, foot: Point) {
 // A shaft that has to get past a tunnel isn't cut open there, so it can't seem to open into it.
 // It's an iron pipe, on which the tunnel casts a shadow.
 fn draw_pipe(pen: Pen, sewer: Sewer, entrance: Int) {
-  (_, floor) = shaft_crossing(sewer, entrance) else return
-  (x, end) = (shaft_foot(sewer.junctions[entrance]).x, floor + pipe_reach)
+  crossing = shaft_crossing(sewer, entrance) else return
+  (x, end) = (shaft_foot(sewer.junctions[entrance]).x, crossing.pipe_end())
   box(pen, iron, x - 17.0, street, 34.0, end - street)
   box(pen, "#9aa7b0", x - 11.0, street, 6.0, end - street)
   box(pen, "#4a545c", x + 9.0, street, 8.0, end - street)
   for top in [street, end - 7.0] { box(pen, "#8794a0", x - 21.0, top, 42.0, 7.0) }
   for depth in [8.0, 16.0] {
-    box(pen, "rgb(0 0 0 / 0.35)", x - 17.0, floor, 34.0, wall + depth)
+    box(pen, "rgb(0 0 0 / 0.35)", x - 17.0, crossing.floor, 34.0, wall + depth)
   }
 }
 
 // Dashes carry the pipe's edges across the tunnel that hides it.
 fn draw_hidden_pipe(pen: Pen, sewer: Sewer, entrance: Int) {
-  (roof, floor) = shaft_crossing(sewer, entrance) else return
+  Crossing { roof, floor } = shaft_crossing(sewer, entrance) else return
   middle = shaft_foot(sewer.junctions[entrance]).x
   for x in [middle - 16.0, middle + 16.0] {
     line(pen, iron, 1.6, [Point { x, y: roof + 2.0 }, Point { x, y: floor - 2.0 }], dashes: [

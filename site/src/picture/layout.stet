@@ -55,8 +55,14 @@ pub fn room_at(junction: Junction) -> Area {
 // An entrance's shaft comes down a little way upstream of its junction, behind the ball.
 pub fn shaft_foot(junction: Junction) -> Point { floor_at(junction) - Point { x: 76.0 } }
 
-// The roof and floor of the lowest tunnel that an entrance's shaft passes behind, if there's one.
-pub fn shaft_crossing(sewer: Sewer, entrance: Int) -> (F64, F64)? {
+// The roof and floor of a tunnel, where a shaft passes behind it.
+pub data Crossing { roof: F64, floor: F64 }
+
+// Such a shaft is a closed pipe, from the street until a little way below the tunnel.
+pub fn Crossing.pipe_end(self) -> F64 { @floor + 64.0 }
+
+// The lowest tunnel that an entrance's shaft passes behind, if there's one.
+pub fn shaft_crossing(sewer: Sewer, entrance: Int) -> Crossing? {
   foot = shaft_foot(sewer.junctions[entrance])
   sewer.tunnels
     .filter_map(tunnel => {
@@ -64,10 +70,7 @@ pub fn shaft_crossing(sewer: Sewer, entrance: Int) -> (F64, F64)? {
       if tunnel.to == entrance or not (course.start.x <= foot.x <= course.end.x) { return none }
       floor =
         course.at(course.cells * (foot.x - course.start.x) / (course.end.x - course.start.x), 0.0).y
-      if floor < foot.y { (floor - course.bore, floor) } else { none }
+      if floor < foot.y { Crossing { roof: floor - course.bore, floor } } else { none }
     })
-    .max_by(span => span.1)
+    .max_by(crossing => crossing.floor)
 }
-
-// Such a shaft is a closed pipe, from the street until this far below that tunnel.
-pub const pipe_reach = 64.0

@@ -19,7 +19,7 @@ pub fn for_tunnels(job: Job) -> List<Sign> {
   (sewer, silt) = (job.district.sewer, job.silt())
   sewer.tunnels.map(tunnel => {
     course = Course(sewer, tunnel)
-    (anchor, share, lift) = place(sewer, tunnel)
+    Placement { anchor, share, lift } = placement(sewer, tunnel)
     along = course.cells * share
     (at, pin) = (course.at(along, lift), course.at(along, course.bore / 2.0))
     if is_branch(sewer, tunnel) {
@@ -33,23 +33,42 @@ pub fn for_tunnels(job: Job) -> List<Sign> {
 
 fn is_branch(sewer: Sewer, tunnel: Tunnel) -> Bool { sewer.tunnels_from(tunnel.from).size > 1 }
 
-// Where a tunnel's sign goes: its anchor, its share of the way along, and its height off the floor.
-fn place(sewer: Sewer, tunnel: Tunnel) -> (Anchor, F64, F64) {
+// Where a tunnel's sign goes: its share of the way along, and its height off the floor.
+data Placement { share: F64, lift: F64, anchor: Anchor = :middle }
+
+// These three shares are no general rule. Each was tuned by eye for the tunnels that it names, and
+// `placement` picks out just those in today's districts. After changing a sewer, see signs.tests.
+
+// The Grand Collector's steep tunnel, from gate C down to the main.
+const beside_steep_tunnel = 0.635
+
+// The two tunnels that meet at gate C in Bath Street, and the level one that meets the steep tunnel
+// in The Grand Collector.
+const before_meeting = 0.28
+
+// In Sexton's Close, the branch toward the trap, which is slow to part from the one to the crypt.
+const after_parting = 0.85
+
+fn placement(sewer: Sewer, tunnel: Tunnel) -> Placement {
   bore = F64(tunnel.bore.inches)
   branches = sewer.tunnels_from(tunnel.from)
   joining = sewer.tunnels.filter(other => other.to == tunnel.to and other != tunnel)
 
   // The lower branch of a fork is labeled from below, unless another flow is written there.
   if branches.any(other => other.steepness < tunnel.steepness) {
-    if joining.any(other => is_branch(sewer, other)) { return (:left, 0.635, bore + 16.0) }
-    return (:right, 0.45, -16.0)
+    if joining.any(other => is_branch(sewer, other)) {
+      return Placement { share: beside_steep_tunnel, lift: bore + 16.0, anchor: :left }
+    }
+
+    return Placement { share: 0.45, lift: -16.0, anchor: :right }
   }
 
   // Where two tunnels meet, a flow or the upper one's size is written well before they do. Two wide
   // branches are slow to part, so there it's written late.
   is_early = joining.any(other => branches.size > 1 or other.steepness < tunnel.steepness)
   parts_late = branches.count(other => other.bore == :wide) > 1
-  (:middle, if is_early { 0.28 } else if parts_late { 0.85 } else { 0.5 }, bore + 22.0)
+  share = if is_early { before_meeting } else if parts_late { after_parting } else { 0.5 }
+  Placement { share, lift: bore + 22.0 }
 }
 
 pub fn for_rooms(job: Job) -> List<Sign> {

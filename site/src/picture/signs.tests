@@ -26,6 +26,22 @@ test "the rooms show what's in them" {
   expect for_rooms(job).map(sign => sign.words) == ["silt trap: 334", "wine cellar: 12"]
 }
 
+// The tunnels whose signs are at this share of the way along, by the junctions at their ends.
+fn tunnels_at(share: F64) -> List<Text> {
+  districts.flat_map(district => {
+    district.sewer.tunnels
+      .filter(tunnel => placement(district.sewer, tunnel).share == share)
+      .map(tunnel => "{district.name} {tunnel.from}-{tunnel.to}")
+  })
+}
+
+test "each tuned share is used for just the tunnels that it was tuned for" {
+  expect tunnels_at(beside_steep_tunnel) == ["The Grand Collector 3-5"]
+  expect tunnels_at(before_meeting)
+    == ["Bath Street 2-4", "Bath Street 3-4", "The Grand Collector 4-5"]
+  expect tunnels_at(after_parting) == ["Sexton's Close 1-2"]
+}
+
 fn is_inside(point: Point, course: Course) -> Bool {
   course.line(course.bore / 2.0)
     .any(it => (it.x - point.x).hypot(it.y - point.y) < course.bore / 2.0)

@@ -2,7 +2,7 @@
 import browser
 import ../rules/flush { Flush, steps_per_cell }
 import ../rules/sewer { cell_inches }
-import ./layout { Course, Point, pipe_reach, shaft_crossing, shaft_foot, street }
+import ./layout { Course, Point, shaft_crossing, shaft_foot, street }
 import ./pen { Pen, line, polygon, speckle }
 
 // The cups of water that it takes to reach the top of the ball.
@@ -30,8 +30,7 @@ pub fn ball_center(flush: Flush) -> Point {
 pub fn draw_behind(pen: Pen, flush: Flush, clock: F64) {
   foot = shaft_foot(flush.sewer.junctions[flush.plan.entrance])
   if flush.dammed > 0 {
-    top = shaft_crossing(flush.sewer, flush.plan.entrance).map(span => span.1 + pipe_reach)
-      else street - 14.0
+    top = shaft_crossing(flush.sewer, flush.plan.entrance)?.pipe_end() else street - 14.0
     draw_fall(pen, top, foot, clock)
   }
 
