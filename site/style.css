@@ -10,11 +10,12 @@
   --silt: #c4934c;
   --good: #8fd6a0;
   --bad: #ff8f7d;
+  --page-background: #161212;
   --panel: #221c1b;
   --rule: #40352f;
 }
 
-body { background: #161212 }
+body { background: var(--page-background) }
 
 .page {
   /* The picture is kept short enough for the strip under it to show. */
@@ -69,7 +70,6 @@ canvas { display: block; width: 100%; aspect-ratio: 1200 / 720; border-radius: 8
 aside { display: grid; grid-row: 1 / 4; grid-column: 2; gap: 12px }
 aside hgroup p { font-size: 0.93rem; line-height: 1.4 }
 
-.good { color: var(--good) }
 .bad { color: var(--bad) }
 
 aside section, .planner, .strip, .best {
@@ -177,24 +177,24 @@ aside section, .planner, .strip, .best {
 
 /* While there are rows below, the foot of the list fades out over an arrowhead. */
 .goes-on::before, .goes-on::after { content: ""; position: absolute; z-index: 2; pointer-events: none }
-.goes-on::before { inset: auto 0 0; height: 44px; background: linear-gradient(transparent, #161212 85%) }
+.goes-on::before { inset: auto 0 0; height: 44px; background: linear-gradient(transparent, var(--page-background) 85%) }
 .goes-on::after { inset: auto auto 4px calc(50% - 6px); width: 12px; height: 12px; border: solid var(--brass); border-width: 0 3px 3px 0; rotate: 45deg }
 
 /* Where the logbook and the tries are narrow, what happened goes on a second line of each row. */
 @container (width < 600px) {
   .books :is(table, tbody) { display: block }
-  .books thead { display: block; position: sticky; top: 0; z-index: 1; background: #161212 }
+  .books thead { display: block; position: sticky; top: 0; z-index: 1; background: var(--page-background) }
   .books tr { display: grid; grid-template-columns: var(--columns); border-bottom: 1px solid var(--rule) }
   .logbook { --columns: 5fr 9fr 4fr 7fr 8fr 7fr }
   .tries { --columns: 14fr 4fr 7fr 8fr 7fr; max-height: 16rem }
   .books tr > * { height: auto; padding: 5px 0 0; border: 0; font-size: 0.87rem; box-shadow: none }
   .books thead tr > * { padding-bottom: 5px; font-size: 0.8rem }
   .logbook tr > :first-child { text-align: start }
-  .books tbody tr > :nth-last-child(4) { grid-area: 2 / 1 / 3 / -1; padding: 0 0 5px; color: var(--muted-foreground) }
-  .logbook tbody tr > :nth-last-child(4) { grid-column-start: 2 }
+  .books tbody tr > .what-happened { grid-area: 2 / 1 / 3 / -1; padding: 0 0 5px; color: var(--muted-foreground) }
+  .logbook tbody tr > .what-happened { grid-column-start: 2 }
 
-  /* Its heading is left for screen readers. */
-  .books thead tr > :nth-last-child(4) { position: absolute; clip-path: inset(50%) }
+  /* Its heading is left for screen readers. A column's class doesn't reach that, so it's found by name. */
+  .books thead tr > [aria-label="What happened"] { position: absolute; clip-path: inset(50%) }
 }
 
 .best { display: flex; flex-wrap: wrap; align-items: center; justify-content: space-between }
@@ -248,7 +248,7 @@ aside section, .planner, .strip, .best {
 /* On an upright phone or tablet, the picture stays in view while the controls scroll under it. */
 @media (max-width: 900px) and (orientation: portrait) {
   :root { scroll-padding-top: 62vw }
-  canvas { position: sticky; top: 0; z-index: 2; box-shadow: 0 0 0 6px #161212 }
+  canvas { position: sticky; top: 0; z-index: 2; box-shadow: 0 0 0 6px var(--page-background) }
 }
 
 @media (max-width: 600px) and (orientation: portrait) {

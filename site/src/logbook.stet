@@ -38,7 +38,7 @@ pub fn facts() -> List<Column> {
   [
     column("ball", "Ball", sortable: false),
     column("gate", "Gate", sortable: false),
-    column("ending", "What happened", sortable: false),
+    column("ending", "What happened", sortable: false, cell_class: "what-happened"),
     column("barrels", "Barrels", sortable: false, numeric: true),
     column("trapped", "Trapped", sortable: false, numeric: true),
     column("spilled", "Spilled", sortable: false, numeric: true),
