@@ -79,6 +79,7 @@ fn beats(job: Job, other: Job) -> Bool {
 
 // This is none until there has been a win, or if what's saved is damaged and doesn't win.
 pub fn Notebook.best_job(self, district: District) -> Job? {
+  // This ties what the page shows to the claims of `restore_win`, `note` and `merge`.
   claim result == Job.restore_win(district, @best)
 
   Job.restore_win(district, @best)
